@@ -1,0 +1,67 @@
+// An upper triangular table that stands for all the rows that were folded into it.
+//
+// Rotations keep every column's length and the angles between columns. So any least-squares
+// question about the rows has the same answer for the table.
+
+// The cells hold each row from its diagonal on, one row after another.
+pub type Triangle { pub readonly size: Size, pub readonly cells: List<F64> }
+
+// A Givens rotation, which turns the pair (pivot, entry) into (length, 0).
+pub data Rotation { cosine: F64, sine: F64, length: F64 }
+
+// Powers of two, so that scaling by them is exact.
+const scale_up = F64(1).ldexp(600)
+const scale_down = F64(1).ldexp(-600)
+
+pub inline fn Rotation.of(pivot: F64, entry: F64) -> Rotation {
+  if entry == 0.0 { return Rotation { cosine: 1.0, sine: 0.0, length: pivot } }
+
+  // A pair whose squares would overflow or vanish is scaled first.
+  magnitude = pivot + entry.abs()
+  scale = if magnitude > 1e140 { scale_down } else if magnitude < 1e-140 { scale_up } else { 1.0 }
+  unscale = if magnitude > 1e140 { scale_up } else if magnitude < 1e-140 { scale_down } else { 1.0 }
+  (a, b) = (pivot * scale, entry * scale)
+  length = (a * a + b * b).sqrt()
+  Rotation { cosine: a / length, sine: b / length, length: length * unscale }
+}
+
+// Returns the new values of a cell of the table and of the incoming value in the same column.
+pub inline fn Rotation.apply(self, cell: F64, value: F64) -> (F64, F64) {
+  (@cosine * cell + @sine * value, @cosine * value - @sine * cell)
+}
+
+pub fn cell_count(size: Size) -> Int { size * (size + 1) / 2 }
+
+pub fn Triangle.new(size: Size) -> Triangle {
+  Triangle { size, cells: List.filled(cell_count(size), 0.0) }
+}
+
+fn Triangle.row_start(self, row: Int) -> Int { cell_count(@size) - cell_count(@size - row) }
+
+pub fn Triangle.at(self, row: Int, column: Int) -> F64 {
+  require 0 <= row < @size, 0 <= column < @size
+
+  if column < row { 0.0 } else { @cells[@row_start(row) + column - row] }
+}
+
+// Rotates a row into the table. A short row is taken to begin with zeros.
+pub fn Triangle.fold(edit self, take values: List<F64>) {
+  require values.size <= @size
+
+  start = @row_start(@size - values.size)
+  rotate_in(edit @cells[start..], edit values)
+}
+
+simd fn rotate_in(edit cells: [F64], edit values: [F64]) {
+  var start = 0
+  for column in 0..values.size {
+    edit rest = values[column..]
+    edit row = cells[start..start + rest.size]
+    start += rest.size
+    if rest[0] == 0.0 { continue }
+
+    rotation = Rotation.of(row[0], rest[0])
+    row[0] = rotation.length
+    for at in 1..rest.size { (row[at], rest[at]) = rotation.apply(row[at], rest[at]) }
+  }
+}
