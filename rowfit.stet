@@ -5,6 +5,7 @@
 pub module
 
 import ./screening { screen }
+import ./solving { System }
 import ./triangle { Triangle }
 
 pub type Flaw = screening.Flaw
@@ -15,8 +16,18 @@ pub type Outcome = screening.Outcome
 // Stands for a value that a row doesn't have. Any NaN does.
 pub const missing: F64 = F64.nan()
 
+// A predictor is redundant if the part that earlier ones don't explain is at most this fraction of
+// its length. With 0, only rounding error is allowed for.
+pub type Tolerance = F64 where 0.0 <= it < 1.0
+
+pub const default_tolerance: Tolerance = 1e-9
+
 // Why a call was refused. A call that is refused changes nothing.
-pub type Problem = repeated_predictor(Text) | wrong_size(WrongSize)
+pub type Problem =
+  | repeated_predictor(Text)
+  | unknown_predictor(Text)
+  | wrong_size(WrongSize)
+  | out_of_range
 
 pub data WrongSize { expected: Int, given: Int }
 
@@ -24,7 +35,9 @@ Problem is Shown {
   fn text(self) -> Text {
     match self {
       :repeated_predictor(name) => "the predictor {name} is named twice"
+      :unknown_predictor(name) => "there is no predictor named {name}"
       :wrong_size(size) => "expected {size.expected} values, but got {size.given}"
+      :out_of_range => "an estimate is too large for a float"
     }
   }
 }
@@ -87,4 +100,57 @@ fn weighted_row(has_intercept: Bool, values: [F64], response: F64, weight: F64) 
   for at, value in values { row[first + at] = root * value }
   row[first + values.size] = root * response
   row
+}
+
+pub data Estimate { coefficient: F64 }
+
+// A predictor in a fit. It has no estimate if it's redundant.
+pub data Term { name: Text, estimate: Estimate? }
+
+pub data Fit {
+  // This is none if the model has no intercept, or there are no rows.
+  intercept: Estimate?,
+  terms: List<Term>,
+}
+
+// Fits the response to all of the predictors.
+pub fn Summary.fit(self, tolerance: Tolerance = default_tolerance) -> Fit fails Problem {
+  @fit_subset(@predictors, tolerance)
+}
+
+// Fits the response to the chosen predictors, and to the intercept if there is one. Their order
+// here decides which of several that explain each other is redundant: the last.
+pub fn Summary.fit_subset(self, chosen: [Text], tolerance: Tolerance = default_tolerance) -> Fit
+    fails Problem {
+  check_distinct(chosen)
+  first = Int(@has_intercept)
+  var columns = List.filled(first, 0)
+  for name in chosen {
+    position = @predictors.find(name) else fail :unknown_predictor(name)
+    columns.push(first + position)
+  }
+
+  coefficients = System(@triangle, columns, @accepted_rows, tolerance).coefficients()
+  if coefficients.any(each => each is some(value) and not value.is_finite()) { fail :out_of_range }
+
+  estimates = coefficients.map(each => each.map(coefficient => Estimate { coefficient }))
+  Fit {
+    intercept: if @has_intercept { estimates[0] } else { none },
+    terms: List.filled_by(chosen.size, at => Term {
+      name: chosen[at],
+      estimate: estimates[first + at],
+    }),
+  }
+}
+
+// Names the predictors that earlier ones explain.
+pub fn Fit.redundant(self) -> List<Text> {
+  @terms.filter(term => term.estimate is none).map(term => term.name)
+}
+
+// Returns a predictor's estimate, or none if it's redundant. It fails if the fit has no such
+// predictor, so that a misspelled name doesn't pass for a redundant one.
+pub fn Fit.estimate(self, name: Str) -> Estimate? fails Problem {
+  term = @terms.first_where(each => each.name == name) else fail :unknown_predictor(name)
+  term.estimate
 }

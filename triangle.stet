@@ -65,3 +65,39 @@ simd fn rotate_in(edit cells: [F64], edit values: [F64]) {
     for at in 1..rest.size { (row[at], rest[at]) = rotation.apply(row[at], rest[at]) }
   }
 }
+
+pub fn Triangle.column_length(self, column: Int, from_row: Int = 0) -> F64 {
+  var length = 0.0
+  for row in from_row..=column { length = length.hypot(@at(row, column)) }
+  length
+}
+
+// Empties a column's own row, and rotates what that held into the rows below. The later columns
+// are then as they would have been without this one.
+pub fn Triangle.leave_out(edit self, column: Int) {
+  require 0 <= column < @size
+
+  start = @row_start(column)
+  end = start + @size - column
+  rest = copy @cells[start + 1..end]
+  @cells[start..end].fill(0.0)
+  @fold(rest)
+}
+
+// Returns the multiples of the earlier columns whose sum comes closest to this one. A column that
+// was left out gets 0.
+pub fn Triangle.regress(self, column: Int) -> List<F64> {
+  require 0 <= column < @size
+
+  var multiples = List.filled(column, 0.0)
+  for row in reverse 0..column {
+    cells = @cells[@row_start(row)..][..column - row + 1]
+    if cells[0] == 0.0 { continue }
+
+    var unexplained = cells[column - row]
+    for later in row + 1..column { unexplained -= cells[later - row] * multiples[later] }
+    multiples[row] = unexplained / cells[0]
+  }
+
+  multiples
+}

@@ -1,0 +1,68 @@
+// Least squares on some of the columns of a triangular table.
+
+import ./triangle { Triangle }
+
+// The chosen columns, in a table of their own, with the response last. Each is divided by the power
+// of two that brings its length near 1, so that no step overflows, whatever the units.
+pub type System { table: Triangle, scales: List<Scale>, rows: Int }
+
+// A column's length is `length * 2^exponent`.
+data Scale { length: F64, exponent: Int }
+
+// Takes the given columns of a table that stands for `rows` rows, and leaves out each one that
+// those before it explain.
+pub fn System.new(source: Triangle, columns: [Int], rows: Int, tolerance: F64) -> System {
+  all_columns = columns + [source.size - 1]
+  scales = all_columns.map(column => {
+    (length, exponent) = source.column_length(column).frexp()
+    Scale { length, exponent }
+  })
+
+  var table = Triangle.new(all_columns.size)
+  for row in 0..source.size {
+    table.fold(List.filled_by(all_columns.size, at => {
+      source.at(row, all_columns[at]).ldexp(-scales[at].exponent)
+    }))
+  }
+
+  var system = System { table, scales, rows }
+  for column in 0..columns.size {
+    if system.is_explained(column, tolerance) { system.table.leave_out(column) }
+  }
+
+  system
+}
+
+// A column's diagonal cell is the length of the part that the earlier columns don't explain.
+//
+// The tolerance alone would miss a small difference of large columns, such as a duration beside its
+// start and end times. What's left of that is the rounding error of the large ones.
+fn System.is_explained(self, column: Int, tolerance: F64) -> Bool {
+  length = @scales[column].length
+  var parts = length
+  for earlier, multiple in @table.regress(column) {
+    parts += multiple.abs() * @scales[earlier].length
+  }
+
+  @table.at(column, column) <= max(tolerance * length, @rounding() * parts)
+}
+
+// How much of a column's length may be rounding error. It builds up like a random walk.
+fn System.rounding(self) -> F64 { 4.0 * F64.epsilon() * (F64(@rows) + F64(@table.size)).sqrt() }
+
+fn System.response(self) -> Int { @table.size - 1 }
+
+fn System.is_fitted(self, column: Int) -> Bool { @table.at(column, column) != 0.0 }
+
+// Converts a coefficient to the caller's units.
+fn System.unscale(self, column: Int, value: F64) -> F64 {
+  value.ldexp(@scales[@response()].exponent - @scales[column].exponent)
+}
+
+// Returns each column's coefficient, or none if it was left out.
+pub fn System.coefficients(self) -> List<F64?> {
+  multiples = @table.regress(@response())
+  List.filled_by(multiples.size, column => {
+    if @is_fitted(column) { some(@unscale(column, multiples[column])) } else { none }
+  })
+}

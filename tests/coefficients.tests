@@ -1,0 +1,91 @@
+import random
+import rowfit { Summary }
+import ./helpers { Row, agrees, coefficient, intercept, rows_of, summary_of }
+
+// The response is 1 + 2a - 3b.
+const plane: List<List<F64>> = [[0.0, 0.0, 1.0], [1.0, 0.0, 3.0], [0.0, 1.0, -2.0], [1.0, 1.0, 0.0]]
+
+test "rows on a plane give that plane" {
+  fit = summary_of(["a", "b"], rows_of(plane)).fit()
+  expect agrees(intercept(fit), 1.0, 14)
+  expect agrees(coefficient(fit, "a"), 2.0, 14) and agrees(coefficient(fit, "b"), -3.0, 14)
+  expect fit.redundant().is_empty()
+}
+
+test "a subset is fitted without the other predictors" {
+  fit = summary_of(["a", "b"], rows_of(plane)).fit_subset(["b"])
+  expect agrees(intercept(fit), 2.0, 14) and agrees(coefficient(fit, "b"), -3.0, 14)
+  expect fit.estimate("a") fails :unknown_predictor("a")
+}
+
+test "a subset names each predictor at most once, and no others" {
+  summary = Summary(["a", "b"])
+  expect summary.fit_subset(["a", "c"]) fails :unknown_predictor("c")
+  expect summary.fit_subset(["b", "b"]) fails :repeated_predictor("b")
+}
+
+test "with no predictors, the intercept is the weighted mean" {
+  rows = [Row { values: [], response: 1.0, weight: 3.0 }, Row { values: [], response: 5.0 }]
+  expect agrees(intercept(summary_of([], rows).fit()), 2.0, 14)
+}
+
+test "without an intercept, the line passes through the origin" {
+  fit = summary_of(["a"], rows_of([[1.0, 3.0], [2.0, 1.0]]), has_intercept: false).fit()
+  expect fit.intercept is none and agrees(coefficient(fit, "a"), 1.0, 14)
+}
+
+test "with no rows, nothing has a coefficient" {
+  fit = Summary(["a", "b"]).fit()
+  expect fit.intercept is none and fit.redundant() == ["a", "b"]
+}
+
+test "the later of two predictors that explain each other is redundant" {
+  rows = rows_of([10.0, 13.7, 21.1, 30.3].map(c => [c, 1.8 * c + 32.0, 7.0, 0.0, 9.0 * c]))
+  summary = summary_of(["celsius", "fahrenheit", "constant", "zero"], rows)
+  fit = summary.fit()
+  expect fit.redundant() == ["fahrenheit", "constant", "zero"]
+  expect fit.estimate("fahrenheit") is none and agrees(coefficient(fit, "celsius"), 9.0, 13)
+
+  swapped = summary.fit_subset(["fahrenheit", "celsius"])
+  expect swapped.redundant() == ["celsius"] and agrees(coefficient(swapped, "fahrenheit"), 5.0, 13)
+}
+
+test "a predictor stops being redundant when a row tells it apart" {
+  var summary = summary_of(["a", "b"], rows_of([[1.0, 1.0, 1.0], [2.0, 2.0, 2.0], [3.0, 3.0, 3.0]]))
+  expect summary.fit().redundant() == ["b"]
+  _ = summary.add([1.0, 2.0], 5.0)
+  expect agrees(coefficient(summary.fit(), "b"), 4.0, 13)
+}
+
+test "the tolerance is a fraction of the predictor's own length, in any unit" {
+  unit = each(1e-100, 1.0, 1e100)
+
+  // Of b's length of 5, a leaves 3 unexplained.
+  rows = rows_of([[1.0, 4.0 * unit, 0.0], [0.0, 3.0 * unit, 1.0]])
+  summary = summary_of(["a", "b"], rows, has_intercept: false)
+  expect summary.fit(tolerance: 0.59).redundant().is_empty()
+  expect summary.fit(tolerance: 0.61).redundant() == ["b"]
+}
+
+test "a small difference of two large predictors is redundant" (seed: u16) {
+  var rng = random.new(seed), summary = Summary(["start", "end", "duration"])
+  for _ in 0..200 {
+    start = F64(1_800_000_000_000 + rng.below(1_000_000_000))
+    duration = F64(rng.below(100_000))
+    _ = summary.add([start, start + duration, duration], rng.float())
+  }
+
+  expect summary.fit().redundant() == ["duration"]
+  expect summary.fit(tolerance: 0.0).redundant() == ["duration"]
+}
+
+test "values whose squares don't fit in a float are fitted" {
+  unit = each(1e-300, 1e-170, 1e170, 1e289)
+  rows = rows_of(plane.map(row => row.map(value => value * unit)))
+  fit = summary_of(["a", "b"], rows).fit()
+  expect agrees(intercept(fit), unit, 14) and agrees(coefficient(fit, "b"), -3.0, 14)
+}
+
+test "a coefficient that doesn't fit in a float is refused" {
+  expect summary_of(["a"], rows_of([[0.0, 0.0], [1e-200, 1e200]])).fit() fails :out_of_range
+}
