@@ -102,7 +102,8 @@ fn weighted_row(has_intercept: Bool, values: [F64], response: F64, weight: F64) 
   row
 }
 
-pub data Estimate { coefficient: F64 }
+// A coefficient and its standard error.
+pub type Estimate = solving.Estimate
 
 // A predictor in a fit. It has no estimate if it's redundant.
 pub data Term { name: Text, estimate: Estimate? }
@@ -111,6 +112,19 @@ pub data Fit {
   // This is none if the model has no intercept, or there are no rows.
   intercept: Estimate?,
   terms: List<Term>,
+
+  // The accepted rows, less the fitted coefficients. The intercept is one of those.
+  degrees_of_freedom: Int,
+
+  // This is weighted. It's infinite if it's too large for a float, which spoils nothing else.
+  residual_sum_of_squares: F64,
+
+  // This is none until there are more rows than fitted coefficients.
+  residual_standard_error: F64?,
+
+  // The explained share of the response's variation, about its weighted mean if there's an
+  // intercept and otherwise about 0. It's none if the response doesn't vary.
+  r_squared: F64?,
 }
 
 // Fits the response to all of the predictors.
@@ -130,17 +144,28 @@ pub fn Summary.fit_subset(self, chosen: [Text], tolerance: Tolerance = default_t
     columns.push(first + position)
   }
 
-  coefficients = System(@triangle, columns, @accepted_rows, tolerance).coefficients()
-  if coefficients.any(each => each is some(value) and not value.is_finite()) { fail :out_of_range }
+  system = System(@triangle, columns, @accepted_rows, tolerance)
+  estimates = system.estimates()
+  if estimates.any(each => each is some(estimate) and not is_finite(estimate)) {
+    fail :out_of_range
+  }
 
-  estimates = coefficients.map(each => each.map(coefficient => Estimate { coefficient }))
   Fit {
     intercept: if @has_intercept { estimates[0] } else { none },
     terms: List.filled_by(chosen.size, at => Term {
       name: chosen[at],
       estimate: estimates[first + at],
     }),
+    degrees_of_freedom: system.degrees_of_freedom(),
+    residual_sum_of_squares: system.residual_sum_of_squares(),
+    residual_standard_error: system.residual_standard_error(),
+    r_squared: system.r_squared(baseline: first),
   }
+}
+
+fn is_finite(estimate: Estimate) -> Bool {
+  if estimate.standard_error is some(error) and not error.is_finite() { return false }
+  estimate.coefficient.is_finite()
 }
 
 // Names the predictors that earlier ones explain.

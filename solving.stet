@@ -2,6 +2,13 @@
 
 import ./triangle { Triangle }
 
+pub data Estimate {
+  coefficient: F64,
+
+  // This is none until there are more rows than fitted coefficients.
+  standard_error: F64?,
+}
+
 // The chosen columns, in a table of their own, with the response last. Each is divided by the power
 // of two that brings its length near 1, so that no step overflows, whatever the units.
 pub type System { table: Triangle, scales: List<Scale>, rows: Int }
@@ -59,10 +66,62 @@ fn System.unscale(self, column: Int, value: F64) -> F64 {
   value.ldexp(@scales[@response()].exponent - @scales[column].exponent)
 }
 
-// Returns each column's coefficient, or none if it was left out.
-pub fn System.coefficients(self) -> List<F64?> {
-  multiples = @table.regress(@response())
-  List.filled_by(multiples.size, column => {
-    if @is_fitted(column) { some(@unscale(column, multiples[column])) } else { none }
+// Returns each column's estimate, or none if it was left out.
+pub fn System.estimates(self) -> List<Estimate?> {
+  coefficients = @table.regress(@response())
+  variances = @variance_factors()
+  deviation = @scaled_deviation()
+  List.filled_by(coefficients.size, column => {
+    if not @is_fitted(column) { return none }
+    some(Estimate {
+      coefficient: @unscale(column, coefficients[column]),
+      standard_error: deviation.map(each => @unscale(column, each * variances[column].sqrt())),
+    })
   })
+}
+
+// Returns each coefficient's variance, as a multiple of the residuals'. That's the squared length
+// of its row in the table's inverse, whose columns come from regressing each on those before it.
+fn System.variance_factors(self) -> List<F64> {
+  var factors = List.filled(@response(), 0.0)
+  for column in 0..@response() {
+    if not @is_fitted(column) { continue }
+
+    diagonal = @table.at(column, column)
+    factors[column] = (1.0 / diagonal).powi(2)
+    for earlier, multiple in @table.regress(column) {
+      factors[earlier] += (multiple / diagonal).powi(2)
+    }
+  }
+
+  factors
+}
+
+pub fn System.degrees_of_freedom(self) -> Int {
+  var fitted = 0
+  for column in 0..@response() { fitted += Int(@is_fitted(column)) }
+  @rows - fitted
+}
+
+fn System.scaled_residual(self) -> F64 { @table.at(@response(), @response()) }
+
+fn System.scaled_deviation(self) -> F64? {
+  spare_rows = @degrees_of_freedom()
+  if spare_rows > 0 { @scaled_residual() / F64(spare_rows).sqrt() } else { none }
+}
+
+pub fn System.residual_sum_of_squares(self) -> F64 {
+  @scaled_residual().ldexp(@scales[@response()].exponent).powi(2)
+}
+
+pub fn System.residual_standard_error(self) -> F64? {
+  @scaled_deviation().map(deviation => deviation.ldexp(@scales[@response()].exponent))
+}
+
+// Of what the first `baseline` columns leave of the response's sum of squares, returns the share
+// that the others explain. That's none if they leave only rounding error.
+pub fn System.r_squared(self, baseline: Int) -> F64? {
+  total = @table.column_length(@response(), from_row: baseline)
+  if total <= @rounding() * @scales[@response()].length { return none }
+  1.0 - (@scaled_residual() / total).powi(2)
 }

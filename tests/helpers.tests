@@ -24,3 +24,7 @@ pub fn intercept(fit: Fit) -> F64 {
 pub fn agrees(actual: F64, expected: F64, digits: Int) -> Bool {
   actual.is_near(expected, expected.abs() * F64(10).powi(-digits))
 }
+
+pub fn standard_error(fit: Fit, name: Str) -> F64 {
+  fit.estimate(name)?.standard_error else panic("{name} has no standard error")
+}
