@@ -28,3 +28,53 @@ pub fn agrees(actual: F64, expected: F64, digits: Int) -> Bool {
 pub fn standard_error(fit: Fit, name: Str) -> F64 {
   fit.estimate(name)?.standard_error else panic("{name} has no standard error")
 }
+
+// Expects two fits to have and to lack the same numbers, and each pair to agree to `digits` digits.
+// A number that is smaller than `floor` may be off by as much as one of that size.
+pub fn expect_same_fit(actual: Fit, expected: Fit, digits: Int, floor: F64 = 0.0) {
+  expect actual.terms.map(term => term.name) == expected.terms.map(term => term.name)
+  expect actual.redundant() == expected.redundant()
+  expect actual.degrees_of_freedom == expected.degrees_of_freedom
+
+  actual_numbers = numbers_of(actual)
+  for at, number in numbers_of(expected) {
+    expect (actual_numbers[at] is none) == (number is none)
+    if actual_numbers[at] is some(got) and number is some(wanted) {
+      expect got.is_near(wanted, max(wanted.abs(), floor) * F64(10).powi(-digits))
+    }
+  }
+}
+
+fn numbers_of(fit: Fit) -> List<F64?> {
+  var numbers: List<F64?> = [
+    fit.residual_sum_of_squares,
+    fit.residual_standard_error,
+    fit.r_squared,
+  ]
+  for estimate in [fit.intercept] + fit.terms.map(term => term.estimate) {
+    numbers.extend([estimate?.coefficient, estimate?.standard_error])
+  }
+
+  numbers
+}
+
+pub const sample_names: List<Text> = ["a", "b", "c", "d"]
+
+// Generated rows have so few values that predictors often explain each other.
+pub type Small = Int where -2 <= it <= 2
+pub type Quarters = Int where -1 <= it <= 8
+pub type Spot = Int where 0 <= it < 30
+pub data Sample { values: [Small; 4], response: i8, weight: Quarters, bad_spot: Spot }
+pub type Samples = List<Sample> where it.size <= 24
+
+pub fn Sample.row(self) -> Row {
+  var numbers = @values.map(value => F64(value)) + [F64(@response), F64(@weight) / 4.0]
+
+  // One spot in five is in the row, and holds a missing or an infinite value.
+  at = @bad_spot - 10
+  if 0 <= at < 6 {
+    numbers[at] = if @response % 2 == 0 { rowfit.missing } else { F64.infinity() }
+  }
+
+  Row { values: copy numbers[..4], response: numbers[4], weight: numbers[5] }
+}

@@ -1,0 +1,113 @@
+// Weighted least squares as a textbook has it: the normal equations, in exact fractions. It keeps
+// all the rows, and shares no code with the package.
+
+import big { Integer }
+import rowfit { Estimate, Fit }
+import ./helpers { Row }
+
+data Fraction { top: Integer, bottom: Integer }
+
+fn Fraction.new(top: Integer, bottom: Integer) -> Fraction {
+  common = Integer.from_sign_and_magnitude(bottom.negative, top.magnitude.gcd(bottom.magnitude))
+  Fraction { top: divide(top, common), bottom: divide(bottom, common) }
+}
+
+fn divide(a: Integer, b: Integer) -> Integer {
+  a.div_rem_truncated(b)?.quotient else panic("division by zero")
+}
+
+fn exactly(value: F64) -> Fraction {
+  (fraction, exponent) = value.frexp()
+  digits = Integer.from_float(fraction.ldexp(53)) else panic("not finite")
+  Fraction(digits.shl(max(exponent, 0)), Integer.from_int(1).shl(53 + max(-exponent, 0)))
+}
+
+fn Fraction.plus(self, other: Fraction) -> Fraction {
+  Fraction(@top.mul(other.bottom).add(other.top.mul(@bottom)), @bottom.mul(other.bottom))
+}
+
+fn Fraction.minus(self, other: Fraction) -> Fraction {
+  @plus(Fraction { top: other.top.neg(), bottom: other.bottom })
+}
+
+fn Fraction.times(self, other: Fraction) -> Fraction {
+  Fraction(@top.mul(other.top), @bottom.mul(other.bottom))
+}
+
+fn Fraction.over(self, other: Fraction) -> Fraction {
+  Fraction(@top.mul(other.bottom), @bottom.mul(other.top))
+}
+
+fn Fraction.float(self) -> F64 { @top.divide_to_float(@bottom) else panic("too large") }
+
+// The weighted sums of products of each pair of columns. The response is the last.
+fn products(rows: [Row], chosen: [Int], has_intercept: Bool) -> List<List<Fraction>> {
+  size = Int(has_intercept) + chosen.size + 1
+  var sums = List.filled(size, List.filled(size, exactly(0.0)))
+  for row in rows {
+    var values = List.filled(Int(has_intercept), exactly(1.0))
+    for at in chosen { values.push(exactly(row.values[at])) }
+    values.push(exactly(row.response))
+    for i, a in values {
+      weighted = exactly(row.weight).times(a)
+      for j, b in values { sums[i][j] = sums[i][j].plus(weighted.times(b)) }
+    }
+  }
+
+  sums
+}
+
+// A step of Gauss-Jordan elimination, in place. The swept columns then hold their inverse, and the
+// last column holds their coefficients and the residual sum of squares.
+fn sweep(edit sums: List<List<Fraction>>, column: Int) {
+  pivot = sums[column][column]
+  sums[column][column] = exactly(1.0)
+  pivot_row = sums[column].map(sum => sum.over(pivot))
+  for i, edit row in sums {
+    if i == column { continue }
+    factor = replace(edit row[column], exactly(0.0))
+    for j, value in pivot_row { row[j] = row[j].minus(factor.times(value)) }
+  }
+
+  sums[column] = pivot_row
+}
+
+// Fits the predictors at the chosen positions. Only one that is explained exactly is redundant.
+pub fn exact_fit(names: [Text], all_rows: [Row], chosen: [Int], has_intercept: Bool = true) -> Fit {
+  rows = all_rows.filter(row => {
+    row.weight > 0.0 and (row.values + [row.response, row.weight]).all(value => value.is_finite())
+  })
+
+  var sums = products(rows, chosen, has_intercept), fitted = List<Int>()
+  last = sums.size - 1
+  var total = sums[last][last]
+  for column in 0..last {
+    if sums[column][column].top.is_zero() { continue }
+    sweep(edit sums, column)
+    fitted.push(column)
+    if has_intercept and column == 0 { total = sums[last][last] }
+  }
+
+  residual = sums[last][last]
+  spare_rows = rows.size - fitted.size
+  variance: F64? = if spare_rows > 0 { residual.float() / F64(spare_rows) } else { none }
+  var estimates = List<Estimate?>.filled(last, none)
+  for column in fitted {
+    estimates[column] = Estimate {
+      coefficient: sums[column][last].float(),
+      standard_error: variance.map(each => (each * sums[column][column].float()).sqrt()),
+    }
+  }
+
+  Fit {
+    intercept: if has_intercept { estimates.remove(0) } else { none },
+    terms: List.filled_by(chosen.size, at => rowfit.Term {
+      name: names[chosen[at]],
+      estimate: estimates[at],
+    }),
+    degrees_of_freedom: spare_rows,
+    residual_sum_of_squares: residual.float(),
+    residual_standard_error: variance.map(each => each.sqrt()),
+    r_squared: if total.top.is_zero() { none } else { total.minus(residual).over(total).float() },
+  }
+}
