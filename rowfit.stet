@@ -27,6 +27,8 @@ pub type Problem =
   | repeated_predictor(Text)
   | unknown_predictor(Text)
   | wrong_size(WrongSize)
+  | different_models
+  | too_many_rows
   | out_of_range
 
 pub data WrongSize { expected: Int, given: Int }
@@ -37,6 +39,8 @@ Problem is Shown {
       :repeated_predictor(name) => "the predictor {name} is named twice"
       :unknown_predictor(name) => "there is no predictor named {name}"
       :wrong_size(size) => "expected {size.expected} values, but got {size.given}"
+      :different_models => "the summaries differ in their predictors or their intercept"
+      :too_many_rows => "there would be more rows than an Int can count"
       :out_of_range => "an estimate is too large for a float"
     }
   }
@@ -74,11 +78,17 @@ fn check_size(given: Int, expected: Int) fails Problem {
   if given != expected { fail :wrong_size(WrongSize { expected, given }) }
 }
 
+// No stream gets this far, but merging doubles a count in one step.
+fn Summary.check_room(self, new_rows: Int) fails Problem {
+  if new_rows > Int.max_value() - @accepted_rows - @rejected_rows { fail :too_many_rows }
+}
+
 // Adds one row, which has a value for each predictor, in their order. The weight is the row's
 // precision: one over its variance, in any unit.
 pub fn Summary.add(edit self, values: [F64], response: F64, weight: F64 = 1.0) -> Outcome
     fails Problem {
   check_size(values.size, @predictors.size)
+  @check_room(1)
   outcome = screen(values, response, weight)
   match outcome {
     :accepted => {
@@ -100,6 +110,19 @@ fn weighted_row(has_intercept: Bool, values: [F64], response: F64, weight: F64) 
   for at, value in values { row[first + at] = root * value }
   row[first + values.size] = root * response
   row
+}
+
+// Takes in all the rows of another summary, which must have the same predictors in the same order.
+pub fn Summary.merge(edit self, other: Summary) fails Problem {
+  if other.predictors != @predictors or other.has_intercept != @has_intercept {
+    fail :different_models
+  }
+
+  @check_room(other.accepted_rows + other.rejected_rows)
+
+  @triangle.merge(other.triangle)
+  @accepted_rows += other.accepted_rows
+  @rejected_rows += other.rejected_rows
 }
 
 // A coefficient and its standard error.

@@ -52,6 +52,15 @@ pub fn Triangle.fold(edit self, take values: List<F64>) {
   rotate_in(edit @cells[start..], edit values)
 }
 
+// Folds in all that another table stands for.
+pub fn Triangle.merge(edit self, other: Triangle) {
+  require other.size == @size
+
+  for row in 0..@size {
+    @fold(copy other.cells[@row_start(row)..@row_start(row + 1)])
+  }
+}
+
 simd fn rotate_in(edit cells: [F64], edit values: [F64]) {
   var start = 0
   for column in 0..values.size {
