@@ -4,6 +4,7 @@
 
 pub module
 
+import ./lanes { Lanes }
 import ./screening { screen }
 import ./solving { System }
 import ./triangle { Triangle }
@@ -92,7 +93,9 @@ pub fn Summary.add(edit self, values: [F64], response: F64, weight: F64 = 1.0) -
   outcome = screen(values, response, weight)
   match outcome {
     :accepted => {
-      @triangle.fold(weighted_row(@has_intercept, values, response, weight))
+      var row = List.filled(@triangle.size, 0.0)
+      weigh(edit row, values, response, weight)
+      @triangle.fold(row)
       @accepted_rows += 1
     }
     :rejected(_) => @rejected_rows += 1
@@ -102,14 +105,44 @@ pub fn Summary.add(edit self, values: [F64], response: F64, weight: F64 = 1.0) -
   outcome
 }
 
-// Least squares on rows that are scaled by the roots of their weights is weighted least squares.
-fn weighted_row(has_intercept: Bool, values: [F64], response: F64, weight: F64) -> List<F64> {
+// Adds many rows, as `add` would to within rounding, but several times as fast. `values` has the
+// first row's values, then the second's, and so on. With no `weights`, each row's is 1.
+pub fn Summary.add_batch(edit self, values: [F64], responses: [F64], weights: [F64]? = none)
+    fails Problem {
+  width = @predictors.size
+  check_size(values.size, responses.size * width)
+  if weights is some(given) { check_size(given.size, responses.size) }
+  @check_room(responses.size)
+
+  var side_by_side: Lanes? = none, row = List.filled(@triangle.size, 0.0)
+  if lanes.are_worthwhile(@triangle.size, responses.size) { side_by_side = Lanes(@triangle.size) }
+  for at, response in responses {
+    row_values = values[at * width..][..width]
+    weight = if weights is some(given) { given[at] } else { 1.0 }
+    match screen(row_values, response, weight) {
+      :accepted => {
+        weigh(edit row, row_values, response, weight)
+        if edit side_by_side is some(tables) { tables.fold(row) } else { @triangle.fold(row) }
+        @accepted_rows += 1
+      }
+      :rejected(_) => @rejected_rows += 1
+      :weightless => {}
+    }
+  }
+
+  if side_by_side is some(tables) { tables.merge_into(edit @triangle) }
+}
+
+// Lays a row out in the table's columns, scaled by the root of its weight. Least squares on such
+// rows is weighted least squares.
+inline fn weigh(edit row: [F64], values: [F64], response: F64, weight: F64) {
+  require values.size < row.size
+
   root = weight.sqrt()
-  first = Int(has_intercept)
-  var row = List.filled(first + values.size + 1, root)
+  first = row.size - 1 - values.size
+  row[..first].fill(root)
   for at, value in values { row[first + at] = root * value }
   row[first + values.size] = root * response
-  row
 }
 
 // Takes in all the rows of another summary, which must have the same predictors in the same order.

@@ -10,20 +10,19 @@ pub type Flaw = not_finite | negative_weight | too_large
 // row count, so this leaves room in a float for as many rows as an Int can count.
 pub const max_weighted_value = 1e290
 
-pub fn screen(values: [F64], response: F64, weight: F64) -> Outcome {
+pub inline fn screen(values: [F64], response: F64, weight: F64) -> Outcome {
+  // Nearly every row passes this one test, which no NaN or infinity can.
+  root = weight.sqrt()
+  var misfits = Int(not fits(root * response))
+  for value in values { misfits += Int(not fits(root * value)) }
+  if misfits == 0 and weight > 0.0 { return :accepted }
+
   if not (weight.is_finite() and response.is_finite() and values.all(value => value.is_finite())) {
     return :rejected(:not_finite)
   }
 
   if weight < 0.0 { return :rejected(:negative_weight) }
-  if weight == 0.0 { return :weightless }
-
-  root = weight.sqrt()
-  if is_too_large(root * response) or values.any(value => is_too_large(root * value)) {
-    return :rejected(:too_large)
-  }
-
-  :accepted
+  if weight == 0.0 { :weightless } else { :rejected(:too_large) }
 }
 
-fn is_too_large(weighted: F64) -> Bool { weighted.abs() > max_weighted_value }
+fn fits(weighted: F64) -> Bool { weighted.abs() <= max_weighted_value }
