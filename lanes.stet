@@ -3,7 +3,8 @@
 // Each rotation of a row has to wait for the square root and the division of the one before it.
 // Rows that go to different tables don't wait for each other.
 
-import ./triangle { Rotation, Triangle, cell_count }
+import ./accumulator { Accumulator }
+import ./triangle { Rotation, cell_count }
 
 const lane_count = 16
 
@@ -37,17 +38,17 @@ pub inline fn Lanes.fold(edit self, values: [F64]) {
 }
 
 // Folds every row that the lanes were given into one table.
-pub fn Lanes.merge_into(self, edit triangle: Triangle) {
-  require triangle.size == @waiting.size
+pub fn Lanes.merge_into(self, edit table: Accumulator) {
+  require table.size() == @waiting.size
 
   var start = 0
-  for length in reverse 1..=triangle.size {
+  for length in reverse 1..=table.size() {
     row = @cells[start..start + length]
-    for lane in 0..lane_count { triangle.fold(row.map(cell => cell[lane])) }
+    for lane in 0..lane_count { table.fold(row.map(cell => cell[lane])) }
     start += length
   }
 
-  for lane in 0..@waiting_rows { triangle.fold(@waiting.map(value => value[lane])) }
+  for lane in 0..@waiting_rows { table.fold(@waiting.map(value => value[lane])) }
 }
 
 simd fn rotate_in(edit cells: [Vector], edit values: [Vector]) {

@@ -4,6 +4,7 @@
 
 pub module
 
+import ./accumulator { Accumulator }
 import ./lanes { Lanes }
 import ./screening { screen }
 import ./solving { System }
@@ -54,7 +55,7 @@ pub type Summary {
   pub readonly has_intercept: Bool,
   pub readonly accepted_rows: Int,
   pub readonly rejected_rows: Int,
-  triangle: Triangle,
+  table: Accumulator,
 }
 
 // Starts a summary with no rows. Without an intercept, its fits pass through the origin.
@@ -65,7 +66,7 @@ pub fn Summary.new(predictors: [Text], has_intercept: Bool = true) -> Summary fa
     has_intercept,
     accepted_rows: 0,
     rejected_rows: 0,
-    triangle: Triangle.new(Int(has_intercept) + predictors.size + 1),
+    table: Accumulator(Triangle.new(Int(has_intercept) + predictors.size + 1)),
   }
 }
 
@@ -93,9 +94,9 @@ pub fn Summary.add(edit self, values: [F64], response: F64, weight: F64 = 1.0) -
   outcome = screen(values, response, weight)
   match outcome {
     :accepted => {
-      var row = List.filled(@triangle.size, 0.0)
+      var row = List.filled(@table.size(), 0.0)
       weigh(edit row, values, response, weight)
-      @triangle.fold(row)
+      @table.fold(row)
       @accepted_rows += 1
     }
     :rejected(_) => @rejected_rows += 1
@@ -114,15 +115,15 @@ pub fn Summary.add_batch(edit self, values: [F64], responses: [F64], weights: [F
   if weights is some(given) { check_size(given.size, responses.size) }
   @check_room(responses.size)
 
-  var side_by_side: Lanes? = none, row = List.filled(@triangle.size, 0.0)
-  if lanes.are_worthwhile(@triangle.size, responses.size) { side_by_side = Lanes(@triangle.size) }
+  var side_by_side: Lanes? = none, row = List.filled(@table.size(), 0.0)
+  if lanes.are_worthwhile(@table.size(), responses.size) { side_by_side = Lanes(@table.size()) }
   for at, response in responses {
     row_values = values[at * width..][..width]
     weight = if weights is some(given) { given[at] } else { 1.0 }
     match screen(row_values, response, weight) {
       :accepted => {
         weigh(edit row, row_values, response, weight)
-        if edit side_by_side is some(tables) { tables.fold(row) } else { @triangle.fold(row) }
+        if edit side_by_side is some(tables) { tables.fold(row) } else { @table.fold(row) }
         @accepted_rows += 1
       }
       :rejected(_) => @rejected_rows += 1
@@ -130,7 +131,7 @@ pub fn Summary.add_batch(edit self, values: [F64], responses: [F64], weights: [F
     }
   }
 
-  if side_by_side is some(tables) { tables.merge_into(edit @triangle) }
+  if side_by_side is some(tables) { tables.merge_into(edit @table) }
 }
 
 // Lays a row out in the table's columns, scaled by the root of its weight. Least squares on such
@@ -153,7 +154,7 @@ pub fn Summary.merge(edit self, other: Summary) fails Problem {
 
   @check_room(other.accepted_rows + other.rejected_rows)
 
-  @triangle.merge(other.triangle)
+  @table.merge(other.table)
   @accepted_rows += other.accepted_rows
   @rejected_rows += other.rejected_rows
 }
@@ -200,7 +201,7 @@ pub fn Summary.fit_subset(self, chosen: [Text], tolerance: Tolerance = default_t
     columns.push(first + position)
   }
 
-  system = System(@triangle, columns, @accepted_rows, tolerance)
+  system = System(@table.total(), columns, @accepted_rows, tolerance)
   estimates = system.estimates()
   if estimates.any(each => each is some(estimate) and not is_finite(estimate)) {
     fail :out_of_range

@@ -44,21 +44,19 @@ pub fn Triangle.at(self, row: Int, column: Int) -> F64 {
   if column < row { 0.0 } else { @cells[@row_start(row) + column - row] }
 }
 
+// Returns a row from its diagonal on.
+pub fn Triangle.row(self, row: Int) -> [F64] {
+  require 0 <= row < @size
+
+  @cells[@row_start(row)..][..@size - row]
+}
+
 // Rotates a row into the table. A short row is taken to begin with zeros.
 pub fn Triangle.fold(edit self, take values: List<F64>) {
   require values.size <= @size
 
   start = @row_start(@size - values.size)
   rotate_in(edit @cells[start..], edit values)
-}
-
-// Folds in all that another table stands for.
-pub fn Triangle.merge(edit self, other: Triangle) {
-  require other.size == @size
-
-  for row in 0..@size {
-    @fold(copy other.cells[@row_start(row)..@row_start(row + 1)])
-  }
 }
 
 simd fn rotate_in(edit cells: [F64], edit values: [F64]) {
@@ -100,7 +98,7 @@ pub fn Triangle.regress(self, column: Int) -> List<F64> {
 
   var multiples = List.filled(column, 0.0)
   for row in reverse 0..column {
-    cells = @cells[@row_start(row)..][..column - row + 1]
+    cells = @row(row)
     if cells[0] == 0.0 { continue }
 
     var unexplained = cells[column - row]
