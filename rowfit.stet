@@ -4,9 +4,11 @@
 
 pub module
 
+import bytes { Bytes }
+import json { Json }
 import ./accumulator { Accumulator }
 import ./lanes { Lanes }
-import ./screening { screen }
+import ./screening { max_weighted_value, screen }
 import ./solving { System }
 import ./triangle { Triangle }
 
@@ -66,13 +68,18 @@ pub fn Summary.new(predictors: [Text], has_intercept: Bool = true) -> Summary fa
     has_intercept,
     accepted_rows: 0,
     rejected_rows: 0,
-    table: Accumulator(Triangle.new(Int(has_intercept) + predictors.size + 1)),
+    table: Accumulator(Triangle.new(column_count(predictors, has_intercept))),
   }
 }
 
+fn column_count(predictors: [Text], has_intercept: Bool) -> Size {
+  Int(has_intercept) + predictors.size + 1
+}
+
 fn check_distinct(names: [Text]) fails Problem {
-  for at, name in names {
-    if names[..at].has(name) { fail :repeated_predictor(name) }
+  var seen = Set<Text>()
+  for name in names {
+    if not seen.add(name) { fail :repeated_predictor(name) }
   }
 }
 
@@ -157,6 +164,44 @@ pub fn Summary.merge(edit self, other: Summary) fails Problem {
   @table.merge(other.table)
   @accepted_rows += other.accepted_rows
   @rejected_rows += other.rejected_rows
+}
+
+// How a summary is written as bytes or JSON, to be saved or sent to where the shards are merged.
+pub data Snapshot {
+  predictors: List<Text>,
+  has_intercept: Bool,
+  accepted_rows: Int,
+  rejected_rows: Int,
+
+  // The triangular table's rows, each from its diagonal on.
+  cells: List<F64>,
+}
+
+pub Summary is Bytes, Json
+
+pub Summary is StandIn {
+  fn stand_in(self) -> Snapshot {
+    Snapshot {
+      predictors: @predictors,
+      has_intercept: @has_intercept,
+      accepted_rows: @accepted_rows,
+      rejected_rows: @rejected_rows,
+      cells: @table.total().cells,
+    }
+  }
+
+  rejection = "must be a summary that some rows could have made"
+
+  fn from_stand_in(take snapshot: Snapshot) -> Summary? {
+    Snapshot { predictors, has_intercept, accepted_rows, rejected_rows, cells } = take snapshot
+    check_distinct(predictors) catch _ { return none }
+    if accepted_rows < 0 or rejected_rows < 0 { return none }
+    if accepted_rows.checked_add(rejected_rows) is none { return none }
+
+    size = column_count(predictors, has_intercept)
+    table = Accumulator(try Triangle.restore(size, cells, accepted_rows, max_weighted_value))
+    Summary { predictors, has_intercept, accepted_rows, rejected_rows, table }
+  }
 }
 
 // A coefficient and its standard error.

@@ -36,6 +36,24 @@ pub fn Triangle.new(size: Size) -> Triangle {
   Triangle { size, cells: List.filled(cell_count(size), 0.0) }
 }
 
+// Returns none unless folding could have made these cells from `rows` rows, with no value larger
+// than `max_value`.
+pub fn Triangle.restore(size: Size, take cells: List<F64>, rows: Int, max_value: F64) -> Triangle? {
+  // No cell is longer than its column. The 2 leaves room for rounding.
+  max_cell = 2.0 * max_value * F64(rows).sqrt()
+  if cells.size != cell_count(size) or not cells.all(cell => cell.abs() <= max_cell) { return none }
+
+  // Each folded row starts at most one row of the table, and gives it a positive diagonal.
+  triangle = Triangle { size, cells }
+  var started = 0
+  for at in 0..size {
+    row = triangle.row(at)
+    if row[0] > 0.0 { started += 1 } else if row.any(cell => cell != 0.0) { return none }
+  }
+
+  if started <= rows { triangle } else { none }
+}
+
 fn Triangle.row_start(self, row: Int) -> Int { cell_count(@size) - cell_count(@size - row) }
 
 pub fn Triangle.at(self, row: Int, column: Int) -> F64 {

@@ -1,0 +1,70 @@
+import bytes
+import json
+import rowfit { Summary }
+import ./helpers { Samples, agrees, coefficient, sample_names, summary_of }
+
+test "a summary reads back with the same counts and the very same fit" (
+  samples: Samples,
+  has_intercept: Bool,
+) {
+  sent = summary_of(sample_names, samples.map(sample => sample.row()), has_intercept)
+  copies = [
+    bytes.try_decode<Summary>(bytes.encode(sent)),
+    json.try_decode<Summary>(json.encode(sent)),
+  ]
+  for each_copy in copies {
+    received = each_copy else panic("it wasn't read back")
+    expect received.accepted_rows == sent.accepted_rows
+      and received.rejected_rows == sent.rejected_rows
+    expect received.fit() == sent.fit()
+  }
+}
+
+test "a summary of any floats reads back" (rows: List<(F64, F64, F64, F64)>) {
+  var sent = Summary(["a", "b"])
+  for (a, b, response, weight) in rows { _ = sent.add([a, b], response, weight) }
+  saved = bytes.encode(sent)
+  expect bytes.try_decode<Summary>(saved) is some(received) and bytes.encode(received) == saved
+}
+
+const written =
+  `{"predictors":["a"],"has_intercept":false,"accepted_rows":2,"rejected_rows":1,"cells":[2,6,1]}`
+
+test "a summary that was read can take more rows" {
+  var summary = json.decode<Summary>(written)
+  expect json.encode(summary) == written and coefficient(summary.fit(), "a") == 3.0
+  _ = summary.add([2.0], 10.0)
+  expect summary.accepted_rows == 3 and agrees(coefficient(summary.fit(), "a"), 4.0, 14)
+}
+
+test "a summary that no rows could have made is refused" {
+  (sound, damaged) = each(
+    ("[2,6,1]", "[2,6]"),
+    ("[2,6,1]", `[2,"NaN",1]`),
+    ("[2,6,1]", "[2,1e308,1]"),
+    ("[2,6,1]", "[-2,6,1]"),
+    ("[2,6,1]", "[0,6,1]"),
+    (`"accepted_rows":2`, `"accepted_rows":1`),
+    (`"accepted_rows":2`, `"accepted_rows":-2`),
+    (`"accepted_rows":2`, `"accepted_rows":9223372036854775807`),
+    (`"rejected_rows":1`, `"rejected_rows":-1`),
+    ("false", "true"),
+  )
+
+  expect json.try_decode<Summary>(written.replace(sound, damaged)) is none
+}
+
+test "a summary that names a predictor twice is refused" {
+  text = json.encode(Summary(["a", "b"]))
+  expect json.try_decode<Summary>(text) is not none
+  expect json.try_decode<Summary>(text.replace(`"b"`, `"a"`)) is none
+}
+
+test "a summary is written in no more bytes after many rows" {
+  var summary = Summary(["a", "b"])
+  empty_size = bytes.encode(summary).size
+  for at in 0..1000 { _ = summary.add([F64(at), F64(at % 7)], F64(at % 5)) }
+
+  // The count takes two more.
+  expect bytes.encode(summary).size == empty_size + 2
+}
