@@ -122,23 +122,39 @@ pub fn Summary.add_batch(edit self, values: [F64], responses: [F64], weights: [F
   if weights is some(given) { check_size(given.size, responses.size) }
   @check_room(responses.size)
 
-  var side_by_side: Lanes? = none, row = List.filled(@table.size(), 0.0)
-  if lanes.are_worthwhile(@table.size(), responses.size) { side_by_side = Lanes(@table.size()) }
-  for at, response in responses {
-    row_values = values[at * width..][..width]
-    weight = if weights is some(given) { given[at] } else { 1.0 }
-    match screen(row_values, response, weight) {
-      :accepted => {
-        weigh(edit row, row_values, response, weight)
-        if edit side_by_side is some(tables) { tables.fold(row) } else { @table.fold(row) }
-        @accepted_rows += 1
-      }
-      :rejected(_) => @rejected_rows += 1
+  // Screening comes first, so that a bad row has no say in how the others are folded and rounded.
+  batch = Batch { width, values, responses, weights }
+  var accepted = List<Int>(), rejected = 0
+  for at in 0..responses.size {
+    match screen(batch.values_at(at), responses[at], batch.weight_at(at)) {
+      :accepted => accepted.push(at)
+      :rejected(_) => rejected += 1
       :weightless => {}
     }
   }
 
-  if side_by_side is some(tables) { tables.merge_into(edit @table) }
+  batch.fold_into(edit @table, accepted)
+  @accepted_rows += accepted.size
+  @rejected_rows += rejected
+}
+
+type Batch { width: Size, values: [F64], responses: [F64], weights: [F64]? }
+
+fn Batch.values_at(self, at: Int) -> [F64] { @values[at * @width..][..@width] }
+
+fn Batch.weight_at(self, at: Int) -> F64 {
+  if @weights is some(given) { given[at] } else { 1.0 }
+}
+
+fn Batch.fold_into(self, edit table: Accumulator, positions: [Int]) {
+  var side_by_side: Lanes? = none, row = List.filled(table.size(), 0.0)
+  if lanes.are_worthwhile(table.size(), positions.size) { side_by_side = Lanes(table.size()) }
+  for at in positions {
+    weigh(edit row, @values_at(at), @responses[at], @weight_at(at))
+    if edit side_by_side is some(tables) { tables.fold(row) } else { table.fold(row) }
+  }
+
+  if side_by_side is some(tables) { tables.merge_into(edit table) }
 }
 
 // Lays a row out in the table's columns, scaled by the root of its weight. Least squares on such

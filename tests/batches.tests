@@ -65,6 +65,15 @@ test "a batch of bad rows changes only the rejection count" {
   expect summary.accepted_rows == 10 and summary.rejected_rows == 200 and summary.fit() == before
 }
 
+test "bad rows in a batch don't change even the last bit of a fit" {
+  good_rows = random_rows(each(60, 200), 4)
+  bad_row = Row { values: [1.0, 2.0, F64.infinity(), 4.0], response: 5.0 }
+  var clean = Summary(sample_names), mixed = Summary(sample_names)
+  add_as_batch(edit clean, good_rows)
+  add_as_batch(edit mixed, good_rows.flat_map(row => [bad_row, row]))
+  expect mixed.rejected_rows == good_rows.size and mixed.fit() == clean.fit()
+}
+
 test "a batch whose sizes disagree is refused whole" {
   var summary = Summary(["a", "b"])
   expect summary.add_batch([1.0, 2.0, 3.0], [1.0, 2.0]) fails :wrong_size(WrongSize {
