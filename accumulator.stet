@@ -10,6 +10,7 @@ import ./triangle { Triangle }
 const max_recent_rows = 1 << 16
 
 pub type Accumulator { settled: Triangle, recent: Triangle, recent_rows: Int }
+  claim @recent.size == @settled.size
 
 // Starts from the rows that a table already stands for.
 pub fn Accumulator.new(take settled: Triangle) -> Accumulator {

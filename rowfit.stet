@@ -8,7 +8,7 @@ import bytes { Bytes }
 import json { Json }
 import ./accumulator { Accumulator }
 import ./lanes { Lanes }
-import ./screening { max_weighted_value, screen }
+import ./screening { has_bad_value, is_usable, max_weighted_value, screen }
 import ./solving { System }
 import ./triangle { Triangle }
 
@@ -59,6 +59,13 @@ pub type Summary {
   pub readonly rejected_rows: Int,
   table: Accumulator,
 }
+  claim @accepted_rows >= 0 and @rejected_rows >= 0
+  claim @accepted_rows + @rejected_rows <= Int.max_value()
+
+  // The table doesn't grow with the rows.
+  claim @table.size() == Int(@has_intercept) + @predictors.size + 1
+
+spec fn Summary.counted_rows(self) -> Int { @accepted_rows + @rejected_rows }
 
 // Starts a summary with no rows. Without an intercept, its fits pass through the origin.
 pub fn Summary.new(predictors: [Text], has_intercept: Bool = true) -> Summary fails Problem {
@@ -96,6 +103,22 @@ fn Summary.check_room(self, new_rows: Int) fails Problem {
 // precision: one over its variance, in any unit.
 pub fn Summary.add(edit self, values: [F64], response: F64, weight: F64 = 1.0) -> Outcome
     fails Problem {
+  claim fails == (values.size != @predictors.size or old @counted_rows() + 1 > Int.max_value())
+  claim if fails { identical(self, old self) }
+  claim if succeeds and has_bad_value(values, response, weight) { result == :rejected(:not_finite) }
+  claim if succeeds { (result == :accepted) == is_usable(values, response, weight) }
+  claim if succeeds {
+    match result {
+      :accepted => identical(self, Summary {
+        ..old self,
+        table: @table,
+        accepted_rows: old @accepted_rows + 1,
+      })
+      :rejected(_) => identical(self, Summary { ..old self, rejected_rows: old @rejected_rows + 1 })
+      :weightless => identical(self, old self)
+    }
+  }
+
   check_size(values.size, @predictors.size)
   @check_room(1)
   outcome = screen(values, response, weight)
@@ -171,6 +194,20 @@ inline fn weigh(edit row: [F64], values: [F64], response: F64, weight: F64) {
 
 // Takes in all the rows of another summary, which must have the same predictors in the same order.
 pub fn Summary.merge(edit self, other: Summary) fails Problem {
+  claim fails
+    == (other.predictors != old @predictors
+      or other.has_intercept != old @has_intercept
+      or old @counted_rows() + other.counted_rows() > Int.max_value())
+  claim if fails { identical(self, old self) }
+  claim if succeeds {
+    identical(self, Summary {
+      ..old self,
+      table: @table,
+      accepted_rows: old @accepted_rows + other.accepted_rows,
+      rejected_rows: old @rejected_rows + other.rejected_rows,
+    })
+  }
+
   if other.predictors != @predictors or other.has_intercept != @has_intercept {
     fail :different_models
   }

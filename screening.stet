@@ -10,7 +10,23 @@ pub type Flaw = not_finite | negative_weight | too_large
 // row count, so this leaves room in a float for as many rows as an Int can count.
 pub const max_weighted_value = 1e290
 
+pub spec fn has_bad_value(values: [F64], response: F64, weight: F64) -> Bool {
+  not weight.is_finite()
+    or not response.is_finite()
+    or any value in values { not value.is_finite() }
+}
+
+pub spec fn is_usable(values: [F64], response: F64, weight: F64) -> Bool {
+  weight > 0.0
+    and (weight.sqrt() * response).abs() <= 1e290
+    and every value in values { (weight.sqrt() * value).abs() <= 1e290 }
+}
+
 pub inline fn screen(values: [F64], response: F64, weight: F64) -> Outcome {
+  claim (result == :rejected(:not_finite)) == has_bad_value(values, response, weight)
+  claim (result == :accepted) == is_usable(values, response, weight)
+  claim (result == :weightless) == (weight == 0.0 and not has_bad_value(values, response, weight))
+
   // Nearly every row passes this one test, which no NaN or infinity can.
   root = weight.sqrt()
   var misfits = Int(not fits(root * response))

@@ -5,6 +5,7 @@
 
 // The cells hold each row from its diagonal on, one row after another.
 pub type Triangle { pub readonly size: Size, pub readonly cells: List<F64> }
+  claim @cells.size == @size * (@size + 1) / 2
 
 // A Givens rotation, which turns the pair (pivot, entry) into (length, 0).
 pub data Rotation { cosine: F64, sine: F64, length: F64 }
