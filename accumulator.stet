@@ -22,6 +22,8 @@ pub fn Accumulator.size(self) -> Size { @settled.size }
 
 // Rotates a row in. A short row is taken to begin with zeros.
 pub fn Accumulator.fold(edit self, take values: List<F64>) {
+  claim @size() == old @size()
+
   @recent.fold(values)
   @recent_rows += 1
   if @recent_rows == max_recent_rows { self = Accumulator(@total()) }
@@ -29,6 +31,7 @@ pub fn Accumulator.fold(edit self, take values: List<F64>) {
 
 pub fn Accumulator.merge(edit self, other: Accumulator) {
   require other.size() == @size()
+  claim @size() == old @size()
 
   table = other.total()
   for row in 0..table.size { @fold(copy table.row(row)) }
@@ -36,6 +39,8 @@ pub fn Accumulator.merge(edit self, other: Accumulator) {
 
 // Returns one table for all of the rows.
 pub fn Accumulator.total(self) -> Triangle {
+  claim result.size == @size()
+
   var total = copy @settled
   for row in 0..@recent.size { total.fold(copy @recent.row(row)) }
   total

@@ -40,6 +40,7 @@ pub inline fn Lanes.fold(edit self, values: [F64]) {
 // Folds every row that the lanes were given into one table.
 pub fn Lanes.merge_into(self, edit table: Accumulator) {
   require table.size() == @waiting.size
+  claim table.size() == old table.size()
 
   var start = 0
   for length in reverse 1..=table.size() {

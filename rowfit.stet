@@ -8,14 +8,15 @@ import bytes { Bytes }
 import json { Json }
 import ./accumulator { Accumulator }
 import ./lanes { Lanes }
-import ./screening { has_bad_value, is_usable, max_weighted_value, screen }
+import ./screening { has_bad_value, is_flawed, is_usable, max_weighted_value, screen }
 import ./solving { System }
 import ./triangle { Triangle }
 
-pub type Flaw = screening.Flaw
-
-// What became of a row.
+// What became of a row: it was `accepted`, `rejected(flaw)`, or sound but `weightless`.
 pub type Outcome = screening.Outcome
+
+// Why a row was rejected: `not_finite`, `negative_weight` or `too_large`.
+pub type Flaw = screening.Flaw
 
 // Stands for a value that a row doesn't have. Any NaN does.
 pub const missing: F64 = F64.nan()
@@ -140,15 +141,34 @@ pub fn Summary.add(edit self, values: [F64], response: F64, weight: F64 = 1.0) -
 // first row's values, then the second's, and so on. With no `weights`, each row's is 1.
 pub fn Summary.add_batch(edit self, values: [F64], responses: [F64], weights: [F64]? = none)
     fails Problem {
-  width = @predictors.size
-  check_size(values.size, responses.size * width)
+  claim fails
+    == (values.size != responses.size * @predictors.size
+      or (weights is some(given) and given.size != responses.size)
+      or old @counted_rows() + responses.size > Int.max_value())
+  claim if fails { identical(self, old self) }
+  claim if @accepted_rows == old @accepted_rows {
+    identical(self, Summary { ..old self, rejected_rows: @rejected_rows })
+  }
+
+  spec all = Batch { width: (old @predictors).size, values, responses, weights }
+  claim if succeeds {
+    @accepted_rows == old @accepted_rows + all.usable_before(responses.size)
+  }
+
+  claim if succeeds {
+    @rejected_rows == old @rejected_rows + all.flawed_before(responses.size)
+  }
+
+  check_size(values.size, responses.size * @predictors.size)
   if weights is some(given) { check_size(given.size, responses.size) }
   @check_room(responses.size)
 
   // Screening comes first, so that a bad row has no say in how the others are folded and rounded.
-  batch = Batch { width, values, responses, weights }
+  batch = Batch { width: @predictors.size, values, responses, weights }
   var accepted = List<Int>(), rejected = 0
   for at in 0..responses.size {
+    invariant accepted.size == batch.usable_before(at) and rejected == batch.flawed_before(at)
+
     match screen(batch.values_at(at), responses[at], batch.weight_at(at)) {
       :accepted => accepted.push(at)
       :rejected(_) => rejected += 1
@@ -169,7 +189,20 @@ fn Batch.weight_at(self, at: Int) -> F64 {
   if @weights is some(given) { given[at] } else { 1.0 }
 }
 
+spec fn Batch.usable_before(self, end: Int) -> Int {
+  range_list(0, end)
+    .count(at => is_usable(@values[at * @width..][..@width], @responses[at], @weight_at(at)))
+}
+
+spec fn Batch.flawed_before(self, end: Int) -> Int {
+  range_list(0, end)
+    .count(at => is_flawed(@values[at * @width..][..@width], @responses[at], @weight_at(at)))
+}
+
 fn Batch.fold_into(self, edit table: Accumulator, positions: [Int]) {
+  claim table.size() == old table.size()
+  claim if positions.is_empty() { identical(table, old table) }
+
   var side_by_side: Lanes? = none, row = List.filled(table.size(), 0.0)
   if lanes.are_worthwhile(table.size(), positions.size) { side_by_side = Lanes(table.size()) }
   for at in positions {
@@ -282,8 +315,28 @@ pub data Fit {
   r_squared: F64?,
 }
 
+spec fn Fit.fitted_count(self) -> Int {
+  Int(@intercept is not none) + @terms.count(term => term.estimate is not none)
+}
+
+// Says that every standard error is there, or else that none is.
+spec fn Fit.gives_errors(self, are_given: Bool) -> Bool {
+  (@residual_standard_error is not none) == are_given
+    and (if @intercept is some(estimate) { (estimate.standard_error is not none) == are_given })
+    and every term in @terms {
+      if term.estimate is some(estimate) { (estimate.standard_error is not none) == are_given }
+    }
+}
+
 // Fits the response to all of the predictors.
 pub fn Summary.fit(self, tolerance: Tolerance = default_tolerance) -> Fit fails Problem {
+  claim if succeeds {
+    result.terms.size == @predictors.size
+      and every at, term in result.terms { term.name == @predictors[at] }
+  }
+
+  claim if succeeds { result.gives_errors(@accepted_rows > result.fitted_count()) }
+
   @fit_subset(@predictors, tolerance)
 }
 
@@ -291,6 +344,16 @@ pub fn Summary.fit(self, tolerance: Tolerance = default_tolerance) -> Fit fails 
 // here decides which of several that explain each other is redundant: the last.
 pub fn Summary.fit_subset(self, chosen: [Text], tolerance: Tolerance = default_tolerance) -> Fit
     fails Problem {
+  claim if succeeds {
+    result.terms.size == chosen.size and every at, term in result.terms { term.name == chosen[at] }
+  }
+
+  claim if succeeds {
+    result.degrees_of_freedom == @accepted_rows - result.fitted_count()
+  }
+
+  claim if succeeds { result.gives_errors(@accepted_rows > result.fitted_count()) }
+
   check_distinct(chosen)
   first = Int(@has_intercept)
   var columns = List.filled(first, 0)
@@ -305,16 +368,27 @@ pub fn Summary.fit_subset(self, chosen: [Text], tolerance: Tolerance = default_t
     fail :out_of_range
   }
 
+  terms =
+    List.filled_by(chosen.size, at => Term { name: chosen[at], estimate: estimates[first + at] })
+  proof counts_agree(terms, system.is_fitted[first..])
+  proof count_join(system.is_fitted[..first], system.is_fitted[first..], is_kept => is_kept)
   Fit {
     intercept: if @has_intercept { estimates[0] } else { none },
-    terms: List.filled_by(chosen.size, at => Term {
-      name: chosen[at],
-      estimate: estimates[first + at],
-    }),
+    terms,
     degrees_of_freedom: system.degrees_of_freedom(),
     residual_sum_of_squares: system.residual_sum_of_squares(),
     residual_standard_error: system.residual_standard_error(),
     r_squared: system.r_squared(baseline: first),
+  }
+}
+
+proof fn counts_agree(terms: [Term], is_fitted: [Bool]) {
+  require terms.size == is_fitted.size
+  require every at, term in terms { (term.estimate is not none) == is_fitted[at] }
+  claim terms.count(term => term.estimate is not none) == is_fitted.count(is_kept => is_kept)
+
+  if terms.size > 0 {
+    counts_agree(terms[..terms.size - 1], is_fitted[..terms.size - 1])
   }
 }
 
@@ -325,6 +399,14 @@ fn is_finite(estimate: Estimate) -> Bool {
 
 // Names the predictors that earlier ones explain.
 pub fn Fit.redundant(self) -> List<Text> {
+  claim every term in @terms {
+    if term.estimate is none { result.has(term.name) }
+  }
+
+  claim every name in result {
+    any term in @terms { term.name == name and term.estimate is none }
+  }
+
   @terms.filter(term => term.estimate is none).map(term => term.name)
 }
 

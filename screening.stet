@@ -22,10 +22,15 @@ pub spec fn is_usable(values: [F64], response: F64, weight: F64) -> Bool {
     and every value in values { (weight.sqrt() * value).abs() <= 1e290 }
 }
 
+pub spec fn is_flawed(values: [F64], response: F64, weight: F64) -> Bool {
+  has_bad_value(values, response, weight)
+    or (weight != 0.0 and not is_usable(values, response, weight))
+}
+
 pub inline fn screen(values: [F64], response: F64, weight: F64) -> Outcome {
   claim (result == :rejected(:not_finite)) == has_bad_value(values, response, weight)
   claim (result == :accepted) == is_usable(values, response, weight)
-  claim (result == :weightless) == (weight == 0.0 and not has_bad_value(values, response, weight))
+  claim (result is :rejected(_)) == is_flawed(values, response, weight)
 
   // Nearly every row passes this one test, which no NaN or infinity can.
   root = weight.sqrt()

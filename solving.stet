@@ -11,7 +11,14 @@ pub data Estimate {
 
 // The chosen columns, in a table of their own, with the response last. Each is divided by the power
 // of two that brings its length near 1, so that no step overflows, whatever the units.
-pub type System { table: Triangle, scales: List<Scale>, rows: Int }
+pub type System {
+  table: Triangle,
+  scales: List<Scale>,
+  rows: Int,
+
+  // For each column but the response, whether it was kept.
+  pub readonly is_fitted: List<Bool>,
+}
 
 // A column's length is `length * 2^exponent`.
 data Scale { length: F64, exponent: Int }
@@ -19,6 +26,8 @@ data Scale { length: F64, exponent: Int }
 // Takes the given columns of a table that stands for `rows` rows, and leaves out each one that
 // those before it explain.
 pub fn System.new(source: Triangle, columns: [Int], rows: Int, tolerance: F64) -> System {
+  claim result.rows == rows and result.is_fitted.size == columns.size
+
   all_columns = columns + [source.size - 1]
   scales = all_columns.map(column => {
     (length, exponent) = source.column_length(column).frexp()
@@ -32,9 +41,11 @@ pub fn System.new(source: Triangle, columns: [Int], rows: Int, tolerance: F64) -
     }))
   }
 
-  var system = System { table, scales, rows }
+  var system = System { table, scales, rows, is_fitted: [] }
   for column in 0..columns.size {
-    if system.is_explained(column, tolerance) { system.table.leave_out(column) }
+    is_explained = system.is_explained(column, tolerance)
+    if is_explained { system.table.leave_out(column) }
+    system.is_fitted.push(not is_explained)
   }
 
   system
@@ -59,8 +70,6 @@ fn System.rounding(self) -> F64 { 4.0 * F64.epsilon() * (F64(@rows) + F64(@table
 
 fn System.response(self) -> Int { @table.size - 1 }
 
-fn System.is_fitted(self, column: Int) -> Bool { @table.at(column, column) != 0.0 }
-
 // Converts a coefficient to the caller's units.
 fn System.unscale(self, column: Int, value: F64) -> F64 {
   value.ldexp(@scales[@response()].exponent - @scales[column].exponent)
@@ -68,11 +77,19 @@ fn System.unscale(self, column: Int, value: F64) -> F64 {
 
 // Returns each column's estimate, or none if it was left out.
 pub fn System.estimates(self) -> List<Estimate?> {
+  claim result.size == @is_fitted.size
+  claim every column, estimate in result { (estimate is not none) == @is_fitted[column] }
+  claim every each in result {
+    if each is some(estimate) {
+      (estimate.standard_error is not none) == (@degrees_of_freedom() > 0)
+    }
+  }
+
   coefficients = @table.regress(@response())
   variances = @variance_factors()
   deviation = @scaled_deviation()
-  List.filled_by(coefficients.size, column => {
-    if not @is_fitted(column) { return none }
+  List.filled_by(@is_fitted.size, column => {
+    if not @is_fitted[column] { return none }
     some(Estimate {
       coefficient: @unscale(column, coefficients[column]),
       standard_error: deviation.map(each => @unscale(column, each * variances[column].sqrt())),
@@ -85,7 +102,7 @@ pub fn System.estimates(self) -> List<Estimate?> {
 fn System.variance_factors(self) -> List<F64> {
   var factors = List.filled(@response(), 0.0)
   for column in 0..@response() {
-    if not @is_fitted(column) { continue }
+    if not @is_fitted[column] { continue }
 
     diagonal = @table.at(column, column)
     factors[column] = (1.0 / diagonal).powi(2)
@@ -97,11 +114,7 @@ fn System.variance_factors(self) -> List<F64> {
   factors
 }
 
-pub fn System.degrees_of_freedom(self) -> Int {
-  var fitted = 0
-  for column in 0..@response() { fitted += Int(@is_fitted(column)) }
-  @rows - fitted
-}
+pub fn System.degrees_of_freedom(self) -> Int { @rows - @is_fitted.count(is_kept => is_kept) }
 
 fn System.scaled_residual(self) -> F64 { @table.at(@response(), @response()) }
 
