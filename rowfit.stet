@@ -7,8 +7,8 @@ pub module
 import bytes { Bytes }
 import json { Json }
 import ./accumulator { Accumulator }
-import ./lanes { Lanes }
-import ./screening { has_bad_value, is_flawed, is_usable, max_weighted_value, screen }
+import ./rows { Batch, weigh }
+import ./screening { has_bad_value, is_usable, max_weighted_value, screen }
 import ./solving { System }
 import ./triangle { Triangle }
 
@@ -179,50 +179,6 @@ pub fn Summary.add_batch(edit self, values: [F64], responses: [F64], weights: [F
   batch.fold_into(edit @table, accepted)
   @accepted_rows += accepted.size
   @rejected_rows += rejected
-}
-
-type Batch { width: Size, values: [F64], responses: [F64], weights: [F64]? }
-
-fn Batch.values_at(self, at: Int) -> [F64] { @values[at * @width..][..@width] }
-
-fn Batch.weight_at(self, at: Int) -> F64 {
-  if @weights is some(given) { given[at] } else { 1.0 }
-}
-
-spec fn Batch.usable_before(self, end: Int) -> Int {
-  range_list(0, end)
-    .count(at => is_usable(@values[at * @width..][..@width], @responses[at], @weight_at(at)))
-}
-
-spec fn Batch.flawed_before(self, end: Int) -> Int {
-  range_list(0, end)
-    .count(at => is_flawed(@values[at * @width..][..@width], @responses[at], @weight_at(at)))
-}
-
-fn Batch.fold_into(self, edit table: Accumulator, positions: [Int]) {
-  claim table.size() == old table.size()
-  claim if positions.is_empty() { identical(table, old table) }
-
-  var side_by_side: Lanes? = none, row = List.filled(table.size(), 0.0)
-  if lanes.are_worthwhile(table.size(), positions.size) { side_by_side = Lanes(table.size()) }
-  for at in positions {
-    weigh(edit row, @values_at(at), @responses[at], @weight_at(at))
-    if edit side_by_side is some(tables) { tables.fold(row) } else { table.fold(row) }
-  }
-
-  if side_by_side is some(tables) { tables.merge_into(edit table) }
-}
-
-// Lays a row out in the table's columns, scaled by the root of its weight. Least squares on such
-// rows is weighted least squares.
-inline fn weigh(edit row: [F64], values: [F64], response: F64, weight: F64) {
-  require values.size < row.size
-
-  root = weight.sqrt()
-  first = row.size - 1 - values.size
-  row[..first].fill(root)
-  for at, value in values { row[first + at] = root * value }
-  row[first + values.size] = root * response
 }
 
 // Takes in all the rows of another summary, which must have the same predictors in the same order.

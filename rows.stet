@@ -1,0 +1,51 @@
+// Takes rows from the form that callers give them in to the form that the table needs.
+
+import ./accumulator { Accumulator }
+import ./lanes { Lanes }
+import ./screening { is_flawed, is_usable }
+
+// `values` holds `width` values for each response. With no weights, each row's is 1.
+pub data Batch { width: Size, values: [F64], responses: [F64], weights: [F64]? }
+
+pub fn Batch.values_at(self, at: Int) -> [F64] { @values[at * @width..][..@width] }
+
+pub fn Batch.weight_at(self, at: Int) -> F64 {
+  if @weights is some(given) { given[at] } else { 1.0 }
+}
+
+pub spec fn Batch.usable_before(self, end: Int) -> Int {
+  range_list(0, end)
+    .count(at => is_usable(@values[at * @width..][..@width], @responses[at], @weight_at(at)))
+}
+
+pub spec fn Batch.flawed_before(self, end: Int) -> Int {
+  range_list(0, end)
+    .count(at => is_flawed(@values[at * @width..][..@width], @responses[at], @weight_at(at)))
+}
+
+// Folds in the rows at these positions, which must have passed screening.
+pub fn Batch.fold_into(self, edit table: Accumulator, positions: [Int]) {
+  claim table.size() == old table.size()
+  claim if positions.is_empty() { identical(table, old table) }
+
+  var side_by_side: Lanes? = none, row = List.filled(table.size(), 0.0)
+  if lanes.are_worthwhile(table.size(), positions.size) { side_by_side = Lanes(table.size()) }
+  for at in positions {
+    weigh(edit row, @values_at(at), @responses[at], @weight_at(at))
+    if edit side_by_side is some(tables) { tables.fold(row) } else { table.fold(row) }
+  }
+
+  if side_by_side is some(tables) { tables.merge_into(edit table) }
+}
+
+// Lays a row out in the table's columns, scaled by the root of its weight. Least squares on such
+// rows is weighted least squares.
+pub inline fn weigh(edit row: [F64], values: [F64], response: F64, weight: F64) {
+  require values.size < row.size
+
+  root = weight.sqrt()
+  first = row.size - 1 - values.size
+  row[..first].fill(root)
+  for at, value in values { row[first + at] = root * value }
+  row[first + values.size] = root * response
+}
