@@ -31,3 +31,10 @@ test "no row puts a NaN or an infinity in the table" (rows: List<(F64, F64, F64,
   for (a, b, response, weight) in rows { _ = summary.add([a, b], response, weight) }
   expect summary.table.total().cells.all(cell => cell.is_finite())
 }
+
+test "a problem says what was wrong" {
+  expect "{Problem.repeated_predictor("a")}" == "the predictor a is named twice"
+  expect "{Problem.unknown_predictor("b")}" == "there is no predictor named b"
+  expect "{Problem.wrong_size(WrongSize { expected: 2, given: 3 })}"
+    == "expected 2 values, but got 3"
+}
