@@ -15,3 +15,14 @@ SPEC.md leaves these open. Each has the answer that the package gives today.
 5. There are no standard errors until there are more rows than fitted coefficients, and then every coefficient has one.
 6. A summary doesn't grow with its rows.
 7. A call that fails leaves the summary as it was.
+
+## Other rules
+- With no accepted rows, a fit has no intercept and names every predictor as redundant.
+- A row of the wrong size is the caller's mistake: the call fails, and it isn't counted as rejected.
+- A missing value rejects its row for every subset, even one that doesn't use that predictor.
+- A row of weight 0 that has a missing or infinite value is rejected.
+- R squared is about the weighted mean, or about 0 if there's no intercept. It's none if the response doesn't vary.
+- A fit fails with `out_of_range` if a coefficient or a standard error is too large for a float. A residual sum of squares that is too large is infinite.
+- A tolerance is at least 0 and less than 1. Rounding error is allowed for as well, at about 1e-15 times the root of the row count, of the lengths of the columns involved.
+- Batches and merges can change a fit's last digits, since rows are then rounded in another order.
+- Merging the same shard twice counts its rows twice.
