@@ -62,7 +62,7 @@ With a dozen predictors, a billion rows took 100 seconds in batches on one core,
 ## What's proved
 These hold for every call that returns.
 - A row with a missing or infinite value adds 1 to the rejection count and changes nothing else. A row of the right size with a positive weight and values within the limit is counted as accepted, once, unless the counts would overflow.
-- A batch's rows are counted by the same rules, and a batch with no accepted row changes only the rejection count.
+- A batch's rows are counted by the same rules, and a batch with no accepted row changes only the rejection count. Looking up each row's weight is only tested.
 - A merge adds up both counts. It's refused only if the models differ or the counts would overflow.
 - An `add`, `add_batch` or `merge` that fails leaves the summary as it was.
 - A fit has one term for each chosen predictor, in order, and `redundant()` names exactly those that have no coefficient.
