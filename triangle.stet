@@ -20,10 +20,13 @@ pub inline fn Rotation.of(pivot: F64, entry: F64) -> Rotation {
   // A pair whose squares would overflow or vanish is scaled first.
   magnitude = pivot + entry.abs()
   scale = if magnitude > 1e140 { scale_down } else if magnitude < 1e-140 { scale_up } else { 1.0 }
-  unscale = if magnitude > 1e140 { scale_up } else if magnitude < 1e-140 { scale_down } else { 1.0 }
   (a, b) = (pivot * scale, entry * scale)
   length = (a * a + b * b).sqrt()
-  Rotation { cosine: a / length, sine: b / length, length: length * unscale }
+  (cosine, sine) = (a / length, b / length)
+
+  // The pivot is turned just as the other cells will be. Over a long run of one weight, `length`
+  // rounds the same way each time, and would drift away from them.
+  Rotation { cosine, sine, length: cosine * pivot + sine * entry }
 }
 
 // Returns the new values of a cell of the table and of the incoming value in the same column.
