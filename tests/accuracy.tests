@@ -1,4 +1,5 @@
 import random
+import rowfit { Fit }
 import ./helpers {
   Row, Samples, agrees, coefficient, expect_same_fit, intercept, rows_of, sample_names,
   standard_error, summary_of,
@@ -34,6 +35,17 @@ test "predictors after a redundant one have the exact fit" (seed: u16) {
   fit = summary_of(sample_names, rows).fit()
   expect fit.redundant() == ["b", "d"]
   expect_same_fit(fit, exact_fit(sample_names, rows, [0, 1, 2, 3]), digits: 11, floor: 1.0)
+}
+
+test "a predictor that is only nearly explained is left out as well" (
+  samples: Samples,
+  has_intercept: Bool,
+) {
+  rows = samples.map(sample => sample.row())
+  fit = summary_of(sample_names, rows, has_intercept).fit(tolerance: each(0.3, 0.9))
+  kept = [0, 1, 2, 3].filter(at => fit.terms[at].estimate is not none)
+  rest = Fit { ..fit, terms: kept.map(at => fit.terms[at]) }
+  expect_same_fit(rest, exact_fit(sample_names, rows, kept, has_intercept), digits: 10, floor: 1.0)
 }
 
 // Longley's data, with the values that NIST's Statistical Reference Datasets certify for it.

@@ -67,6 +67,16 @@ test "the tolerance is a fraction of the predictor's own length, in any unit" {
   expect summary.fit(tolerance: 0.61).redundant() == ["b"]
 }
 
+test "the default tolerance is a billionth" {
+  expect rowfit.default_tolerance == 1e-9
+
+  (unexplained, is_redundant) = each((0.99e-9, true), (1.01e-9, false))
+  rows = rows_of([[1.0, 1.0, 0.0], [0.0, unexplained, 1.0]])
+  summary = summary_of(["a", "b"], rows, has_intercept: false)
+  expect summary.fit().redundant().has("b") == is_redundant
+  expect summary.fit_subset(["a", "b"]).redundant().has("b") == is_redundant
+}
+
 test "a small difference of two large predictors is redundant" (seed: u16) {
   var rng = random.new(seed), summary = Summary(["start", "end", "duration"])
   for _ in 0..200 {

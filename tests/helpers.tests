@@ -78,3 +78,9 @@ pub fn Sample.row(self) -> Row {
 
   Row { values: copy numbers[..4], response: numbers[4], weight: numbers[5] }
 }
+
+// Returns a summary of the same rows, repeated 2^doublings times.
+pub fn doubled(take summary: Summary, doublings: Size) -> Summary {
+  for _ in 0..doublings { summary.merge(copy summary) }
+  summary
+}

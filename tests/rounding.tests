@@ -1,6 +1,12 @@
 // Tells rounding error from real variation. Neither may pass for the other.
 
+import random
 import rowfit { Summary }
+import ./helpers { agrees, coefficient, doubled, expect_same_fit, rows_of, summary_of }
+import ./model { exact_fit }
+
+// As NOTES.md gives it, for columns whose lengths add up to 1.
+fn allowance(rows: Int) -> F64 { 1e-15 * F64(rows).sqrt() }
 
 // Adding the same weight to a sum rounds the same way each time, so these errors don't cancel out.
 test "a long run of one weight doesn't make up variation" {
@@ -15,4 +21,49 @@ test "a long run of one weight doesn't make up variation" {
     expect fit.redundant() == ["elapsed", "constant"]
     expect fit.r_squared is none
   }
+}
+
+test "a predictor is redundant just below the allowance for rounding, and real just above it" {
+  doublings = each(5, 15, 29, 40)
+  (share, is_redundant) = each((0.7, true), (1.2, false))
+  large = each(1e2, 1e7)
+
+  // The duration is the difference of two large columns, but for `extra` in a row of its own.
+  extra = share * allowance(3 << doublings) * 2.0 * large
+  rows = rows_of([[large, large, 0.0, 0.0], [0.0, 1.0, 1.0, 0.0], [0.0, 0.0, extra, extra]])
+  summary = doubled(summary_of(["start", "end", "duration"], rows, has_intercept: false), doublings)
+  expected: List<Text> = if is_redundant { ["duration"] } else { [] }
+  expect summary.fit(tolerance: 0.0).redundant() == expected
+}
+
+test "a duration that is timed by a clock of its own is a real predictor" (seed: u16) {
+  var rng = random.new(seed)
+  names: List<Text> = ["start", "end", "duration"]
+  rows = rows_of(List.filled_by(200, _ => {
+    start = F64(1_800_000_000_000 + rng.below(1_000_000_000))
+    span = F64(rng.below(100_000))
+    difference = rng.float()
+    [start, start + span, span + difference, 5.0 * difference + rng.float()]
+  }))
+
+  fit = summary_of(names, rows).fit()
+  expect fit.redundant().is_empty()
+
+  // Times of this size are rounded to about a thousandth of the clocks' difference.
+  exact = exact_fit(names, rows, [0, 1, 2])
+  expect agrees(coefficient(fit, "duration"), coefficient(exact, "duration"), 2)
+}
+
+test "R squared is withheld just below the allowance for rounding, and given just above it" {
+  doublings = each(9, 15, 29, 40)
+  (share, is_withheld) = each((0.7, true), (1.2, false))
+  swing = share * allowance(2 << doublings)
+  rows = rows_of([[-1.0, 1.0 - swing], [1.0, 1.0 + swing]])
+  expect (doubled(summary_of(["a"], rows), doublings).fit().r_squared is none) == is_withheld
+}
+
+test "a meter reading with a large offset has the exact fit, with its R squared" {
+  (offset, digits) = each((1e6, 8), (1e9, 5), (1e12, 2))
+  rows = rows_of(List.filled_by(500, at => [F64(at % 10), offset + F64(at % 10 + at % 7)]))
+  expect_same_fit(summary_of(["load"], rows).fit(), exact_fit(["load"], rows, [0]), digits)
 }
