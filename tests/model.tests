@@ -41,7 +41,12 @@ fn Fraction.over(self, other: Fraction) -> Fraction {
 fn Fraction.float(self) -> F64 { @top.divide_to_float(@bottom) else panic("too large") }
 
 // The weighted sums of products of each pair of columns. The response is the last.
-fn products(rows: [Row], chosen: [Int], has_intercept: Bool) -> List<List<Fraction>> {
+fn products(
+  rows: [Row],
+  chosen: [Int],
+  has_intercept: Bool,
+  repeats: Size,
+) -> List<List<Fraction>> {
   size = Int(has_intercept) + chosen.size + 1
   var sums = List.filled(size, List.filled(size, exactly(0.0)))
   for row in rows {
@@ -49,7 +54,7 @@ fn products(rows: [Row], chosen: [Int], has_intercept: Bool) -> List<List<Fracti
     for at in chosen { values.push(exactly(row.values[at])) }
     values.push(exactly(row.response))
     for i, a in values {
-      weighted = exactly(row.weight).times(a)
+      weighted = exactly(F64(repeats)).times(exactly(row.weight)).times(a)
       for j, b in values { sums[i][j] = sums[i][j].plus(weighted.times(b)) }
     }
   }
@@ -73,12 +78,19 @@ fn sweep(edit sums: List<List<Fraction>>, column: Int) {
 }
 
 // Fits the predictors at the chosen positions. Only one that is explained exactly is redundant.
-pub fn exact_fit(names: [Text], all_rows: [Row], chosen: [Int], has_intercept: Bool = true) -> Fit {
+// Each row is taken to have come `repeats` times.
+pub fn exact_fit(
+  names: [Text],
+  all_rows: [Row],
+  chosen: [Int],
+  has_intercept: Bool = true,
+  repeats: Size = 1,
+) -> Fit {
   rows = all_rows.filter(row => {
     row.weight > 0.0 and (row.values + [row.response, row.weight]).all(value => value.is_finite())
   })
 
-  var sums = products(rows, chosen, has_intercept), fitted = List<Int>()
+  var sums = products(rows, chosen, has_intercept, repeats), fitted = List<Int>()
   last = sums.size - 1
   var total = sums[last][last]
   for column in 0..last {
@@ -89,7 +101,7 @@ pub fn exact_fit(names: [Text], all_rows: [Row], chosen: [Int], has_intercept: B
   }
 
   residual = sums[last][last]
-  spare_rows = rows.size - fitted.size
+  spare_rows = repeats * rows.size - fitted.size
   variance: F64? = if spare_rows > 0 { residual.float() / F64(spare_rows) } else { none }
   var estimates = List<Estimate?>.filled(last, none)
   for column in fitted {

@@ -1,15 +1,16 @@
-// Repeating a block of rows doesn't change its coefficients. So any change is rounding error, which
-// has less chance to cancel out here than in real data.
+// Repeating a block of rows doesn't change its coefficients or its R squared, and changes the rest
+// of its fit by known factors. So any other change is rounding error, which has less chance to
+// cancel out here than in real data.
 
 import random
-import rowfit { Fit, Summary }
+import rowfit { Estimate, Fit, Summary }
 import /demo/plant
 
 const block_rows = 10_000
 
 pub type Way = one_by_one | in_batches
 
-// Streams that many rows into one summary, and panics unless its fit is the block's.
+// Streams that many rows into one summary, and panics unless its fit follows from the block's.
 pub fn check_stream(rows: Size, way: Way) {
   var rng = random.new(1)
   block = plant.read_meters(edit rng, block_rows)
@@ -27,9 +28,55 @@ pub fn check_stream(rows: Size, way: Way) {
   fit = stream.fit(tolerance: 0.0)
   if fit.redundant() != ["outside_fahrenheit"] { panic("the redundant predictor wasn't found") }
 
-  drift = largest_drift(fit, once.fit())
+  block_fit = once.fit()
+  drift = largest_drift(fit, block_fit)
   Console.print("{rows} rows {way.name}: {seconds.to_fixed(1)} s, off by {drift} standard errors")
   if not (drift < 1e-8) { panic("the coefficients have drifted") }
+
+  // The intercept is fitted, and so is each factor.
+  spare_rows = stream.accepted_rows - 1 - plant.factors.size
+  if fit.degrees_of_freedom != spare_rows { panic("the degrees of freedom were miscounted") }
+
+  check_errors(fit, block_fit, repeats)
+}
+
+fn check_errors(fit: Fit, block_fit: Fit, repeats: Int) {
+  shrinkage = (F64(block_fit.degrees_of_freedom) / F64(fit.degrees_of_freedom)).sqrt()
+  block_estimates = estimates_of(block_fit)
+  for at, estimate in estimates_of(fit) {
+    check(
+      "a standard error",
+      estimate.standard_error,
+      block_estimates[at].standard_error,
+      shrinkage,
+    )
+  }
+
+  check(
+    "the sum of squares",
+    fit.residual_sum_of_squares,
+    block_fit.residual_sum_of_squares,
+    F64(repeats),
+  )
+  check(
+    "the residual standard error",
+    fit.residual_standard_error,
+    block_fit.residual_standard_error,
+    shrinkage * F64(repeats).sqrt(),
+  )
+  check("R squared", fit.r_squared, block_fit.r_squared, 1.0)
+}
+
+// Panics unless the stream's number is the block's times the factor, to 10 digits.
+fn check(name: Str, of_stream: F64?, of_block: F64?, factor: F64) {
+  found = of_stream else panic("{name} is withheld")
+  wanted = factor * (of_block else panic("{name} is withheld from the block"))
+  if not found.is_near(wanted, 1e-10 * wanted) { panic("{name} is {found}, and not {wanted}") }
+}
+
+fn estimates_of(fit: Fit) -> List<Estimate> {
+  all = [fit.intercept] + fit.terms[..plant.factors.size].map(term => term.estimate)
+  all.map(estimate => estimate else panic("a coefficient is missing"))
 }
 
 fn add(edit summary: Summary, block: plant.Readings, way: Way) {
@@ -45,9 +92,9 @@ fn add(edit summary: Summary, block: plant.Readings, way: Way) {
 // Measures in the block's standard errors, since one of its coefficients is nearly 0.
 fn largest_drift(fit: Fit, block_fit: Fit) -> F64 {
   var largest = 0.0
-  for factor in plant.factors {
-    found = fit.estimate(factor.name) else panic("a factor is redundant")
-    wanted = block_fit.estimate(factor.name) else panic("a factor is redundant")
+  block_estimates = estimates_of(block_fit)
+  for at, found in estimates_of(fit) {
+    wanted = block_estimates[at]
     error = wanted.standard_error else panic("a standard error is withheld")
     largest = max(largest, (found.coefficient - wanted.coefficient).abs() / error)
   }
