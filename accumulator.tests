@@ -3,6 +3,7 @@ test "rows on both sides of a settling are all kept, and so is their precision" 
   var accumulator = Accumulator(Triangle.new(2))
   for _ in 0..count { accumulator.fold([1.0, 0.1]) }
   expect accumulator.recent_rows == 7
+  expect accumulator.recent.at(0, 0).powi(2).is_near(7.0, 1e-13)
 
   var merged = Accumulator(Triangle.new(2))
   merged.merge(accumulator)

@@ -37,4 +37,8 @@ test "a problem says what was wrong" {
   expect "{Problem.unknown_predictor("b")}" == "there is no predictor named b"
   expect "{Problem.wrong_size(WrongSize { expected: 2, given: 3 })}"
     == "expected 2 values, but got 3"
+  expect "{Problem.different_models}"
+    == "the summaries differ in their predictors or their intercept"
+  expect "{Problem.too_many_rows}" == "there would be more rows than an Int can count"
+  expect "{Problem.out_of_range}" == "an estimate is too large for a float"
 }

@@ -1,14 +1,6 @@
 import random
 import rowfit { Summary, WrongSize }
-import ./helpers { Row, Samples, expect_same_fit, rows_of, sample_names, summary_of }
-
-fn add_as_batch(edit summary: Summary, rows: [Row]) {
-  summary.add_batch(
-    rows.flat_map(row => row.values),
-    rows.map(row => row.response),
-    rows.map(row => row.weight),
-  )
-}
+import ./helpers { Row, Samples, add_as_batch, expect_same_fit, rows_of, sample_names, summary_of }
 
 fn random_rows(count: Size, width: Size, unit: F64 = 1.0) -> List<Row> {
   var rng = random.new(count)
@@ -42,6 +34,17 @@ test "no row is lost, however many are left over from the last full vector" {
   var batched = Summary(sample_names)
   add_as_batch(edit batched, rows)
   expect_same_fit(batched.fit(), summary_of(sample_names, rows).fit(), digits: 12, floor: 1.0)
+}
+
+test "each row of a long batch keeps its own values and weight" {
+  rows = random_rows(100_000, 4)
+  var weighted = Summary(sample_names), unweighted = Summary(sample_names)
+  add_as_batch(edit weighted, rows)
+  expect_same_fit(weighted.fit(), summary_of(sample_names, rows).fit(), digits: 12, floor: 1.0)
+
+  unweighted.add_batch(rows.flat_map(row => row.values), rows.map(row => row.response))
+  plain = summary_of(sample_names, rows.map(row => Row { ..row, weight: 1.0 }))
+  expect_same_fit(unweighted.fit(), plain.fit(), digits: 12, floor: 1.0)
 }
 
 test "a batch can hold values whose squares don't fit in a float" {

@@ -99,3 +99,12 @@ test "values whose squares don't fit in a float are fitted" {
 test "a coefficient that doesn't fit in a float is refused" {
   expect summary_of(["a"], rows_of([[0.0, 0.0], [1e-200, 1e200]])).fit() fails :out_of_range
 }
+
+test "an intercept is refused only if it doesn't fit in a float" {
+  // The line meets the axis at twice the first response.
+  second = Row { values: [2.0], response: 0.0, weight: 1e-40 }
+  fit = summary_of(["a"], [Row { values: [1.0], response: 8e307, weight: 1e-40 }, second]).fit()
+  expect agrees(intercept(fit), 1.6e308, 14)
+  expect summary_of(["a"], [Row { values: [1.0], response: 1e308, weight: 1e-40 }, second])
+    .fit() fails :out_of_range
+}

@@ -8,6 +8,14 @@ pub fn summary_of(names: [Text], rows: [Row], has_intercept: Bool = true) -> Sum
   summary
 }
 
+pub fn add_as_batch(edit summary: Summary, rows: [Row]) {
+  summary.add_batch(
+    rows.flat_map(row => row.values),
+    rows.map(row => row.response),
+    rows.map(row => row.weight),
+  )
+}
+
 // Makes rows of weight 1 from lists that end with the response.
 pub fn rows_of(lists: [List<F64>]) -> List<Row> {
   lists.map(list => Row { values: copy list[..list.size - 1], response: list[list.size - 1] })

@@ -3,7 +3,10 @@
 import bytes
 import json
 import rowfit { Summary }
-import ./helpers { Row, doubled, expect_same_fit, sample_names, summary_of }
+import ./helpers {
+  Row, add_as_batch, agrees, coefficient, doubled, expect_same_fit, intercept, sample_names,
+  standard_error, summary_of,
+}
 import ./model { exact_fit }
 
 // The third predictor is redundant.
@@ -31,4 +34,40 @@ test "long shards lose no rows when they're sent and merged" {
   merged.merge(json.decode<Summary>(json.encode(shard)))
   exact = exact_fit(sample_names, block, [0, 1, 2, 3], repeats: 4 * 7000)
   expect_same_fit(merged.fit(), exact, digits: 11)
+}
+
+// The columns of a Hadamard matrix hold 1 and -1, and are at right angles to each other.
+fn hadamard(row: Int, column: Int) -> F64 {
+  if (row & column).count_ones() % 2 == 0 { 1.0 } else { -1.0 }
+}
+
+// Predictor n is the sum of the first n of those columns, and the noise is one more. So its
+// coefficient is the difference of two independent ones, or just one for the last predictor.
+test "many predictors have the fit that is worked out by hand" {
+  // A batch of 98 is the widest that is folded in lanes.
+  width = each(30, 98, 99, 130)
+  count = 2048
+  names = List.filled_by(width, at => "sum of {at + 1}")
+  rows = List.filled_by(count, at => {
+    var values = List<F64>(), sum = 0.0, response = 5.0 + hadamard(at, count - 1)
+    for column in 1..=width {
+      sum += hadamard(at, column)
+      values.push(sum)
+      response += F64(column) * sum
+    }
+
+    Row { values, response }
+  })
+
+  var batched = Summary(names)
+  add_as_batch(edit batched, rows)
+  variance = 1.0 / F64(count - width - 1)
+  for fit in [summary_of(names, rows).fit(), batched.fit()] {
+    expect agrees(intercept(fit), 5.0, 9) and agrees(fit.residual_sum_of_squares, F64(count), 9)
+    for at, name in names {
+      expect agrees(coefficient(fit, name), F64(at + 1), 9)
+      parts = if at == width - 1 { 1.0 } else { 2.0 }
+      expect agrees(standard_error(fit, name), (parts * variance).sqrt(), 9)
+    }
+  }
 }

@@ -11,6 +11,16 @@ test "a line through four points has the errors that are worked out by hand" {
   expect fit.r_squared is some(share) and agrees(share, 0.64, 14)
 }
 
+test "the errors are the same in any unit" {
+  unit = F64(10).powi(each(-290, -200, -157, -30, 30, 157, 200, 289))
+  line = [[0.0, 0.0], [1.0, 2.0], [2.0, 1.0], [3.0, 3.0]]
+  fit = summary_of(["a"], rows_of(line.map(row => row.map(value => value * unit)))).fit()
+  expect fit.residual_standard_error is some(error) and agrees((error / unit).powi(2), 0.9, 14)
+  expect agrees(standard_error(fit, "a").powi(2), 0.18, 14)
+  expect fit.intercept?.standard_error is some(error) and agrees((error / unit).powi(2), 0.63, 14)
+  expect fit.r_squared is some(share) and agrees(share, 0.64, 14)
+}
+
 test "standard errors wait for more rows than fitted coefficients" {
   var summary = summary_of(["a"], rows_of([[0.0, 0.0], [1.0, 2.0]]))
   _ = summary.add([5.0], rowfit.missing)
