@@ -8,7 +8,7 @@ import bytes { Bytes }
 import json { Json }
 import ./accumulator { Accumulator }
 import ./rows { Batch, weigh }
-import ./screening { has_bad_value, is_usable, max_weighted_value, screen }
+import ./screening { has_bad_value, is_flawed, is_usable, max_weighted_value, screen }
 import ./solving { System }
 import ./triangle { Triangle }
 
@@ -105,9 +105,23 @@ fn Summary.check_room(self, new_rows: Int) fails Problem {
 pub fn Summary.add(edit self, values: [F64], response: F64, weight: F64 = 1.0) -> Outcome
     fails Problem {
   claim fails == (values.size != @predictors.size or old @counted_rows() + 1 > Int.max_value())
+  claim if fails problem {
+    if values.size == @predictors.size {
+      problem is :too_many_rows
+    } else {
+      problem is :wrong_size(size)
+        and size.expected == @predictors.size
+        and size.given == values.size
+    }
+  }
+
   claim if fails { identical(self, old self) }
   claim if succeeds and has_bad_value(values, response, weight) { result == :rejected(:not_finite) }
   claim if succeeds { (result == :accepted) == is_usable(values, response, weight) }
+  claim if succeeds {
+    (result is :rejected(_)) == is_flawed(values, response, weight)
+  }
+
   claim if succeeds {
     match result {
       :accepted => identical(self, Summary {
@@ -141,10 +155,13 @@ pub fn Summary.add(edit self, values: [F64], response: F64, weight: F64 = 1.0) -
 // first row's values, then the second's, and so on. With no `weights`, each row's is 1.
 pub fn Summary.add_batch(edit self, values: [F64], responses: [F64], weights: [F64]? = none)
     fails Problem {
-  claim fails
-    == (values.size != responses.size * @predictors.size
-      or (weights is some(given) and given.size != responses.size)
-      or old @counted_rows() + responses.size > Int.max_value())
+  spec sizes_differ = values.size != responses.size * (old @predictors).size
+    or (weights is some(given) and given.size != responses.size)
+  claim fails == (sizes_differ or old @counted_rows() + responses.size > Int.max_value())
+  claim if fails problem {
+    if sizes_differ { problem is :wrong_size(_) } else { problem is :too_many_rows }
+  }
+
   claim if fails { identical(self, old self) }
   claim if @accepted_rows == old @accepted_rows {
     identical(self, Summary { ..old self, rejected_rows: @rejected_rows })
@@ -183,10 +200,13 @@ pub fn Summary.add_batch(edit self, values: [F64], responses: [F64], weights: [F
 
 // Takes in all the rows of another summary, which must have the same predictors in the same order.
 pub fn Summary.merge(edit self, other: Summary) fails Problem {
-  claim fails
-    == (other.predictors != old @predictors
-      or other.has_intercept != old @has_intercept
-      or old @counted_rows() + other.counted_rows() > Int.max_value())
+  spec models_differ =
+    other.predictors != old @predictors or other.has_intercept != old @has_intercept
+  claim fails == (models_differ or old @counted_rows() + other.counted_rows() > Int.max_value())
+  claim if fails problem {
+    if models_differ { problem is :different_models } else { problem is :too_many_rows }
+  }
+
   claim if fails { identical(self, old self) }
   claim if succeeds {
     identical(self, Summary {

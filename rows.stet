@@ -7,20 +7,35 @@ import ./screening { is_flawed, is_usable }
 // `values` holds `width` values for each response. With no weights, each row's is 1.
 pub data Batch { width: Size, values: [F64], responses: [F64], weights: [F64]? }
 
-pub fn Batch.values_at(self, at: Int) -> [F64] { @values[at * @width..][..@width] }
+// What the caller gave for a row. Claims use these two and not the code's own lookups below, so
+// that one slip can't change both.
+spec fn Batch.given_values(self, at: Int) -> [F64] { @values[at * @width..(at + 1) * @width] }
 
-pub fn Batch.weight_at(self, at: Int) -> F64 {
-  if @weights is some(given) { given[at] } else { 1.0 }
+spec fn Batch.given_weight(self, at: Int) -> F64 {
+  match @weights {
+    some(weights) => weights[at]
+    none => 1.0
+  }
 }
 
 pub spec fn Batch.usable_before(self, end: Int) -> Int {
-  range_list(0, end)
-    .count(at => is_usable(@values[at * @width..][..@width], @responses[at], @weight_at(at)))
+  range_list(0, end).count(at => is_usable(@given_values(at), @responses[at], @given_weight(at)))
 }
 
 pub spec fn Batch.flawed_before(self, end: Int) -> Int {
-  range_list(0, end)
-    .count(at => is_flawed(@values[at * @width..][..@width], @responses[at], @weight_at(at)))
+  range_list(0, end).count(at => is_flawed(@given_values(at), @responses[at], @given_weight(at)))
+}
+
+pub fn Batch.values_at(self, at: Int) -> [F64] {
+  claim identical(result, @given_values(at))
+
+  @values[at * @width..][..@width]
+}
+
+pub fn Batch.weight_at(self, at: Int) -> F64 {
+  claim identical(result, @given_weight(at))
+
+  if @weights is some(given) { given[at] } else { 1.0 }
 }
 
 // Folds in the rows at these positions, which must have passed screening.

@@ -31,6 +31,8 @@ pub inline fn screen(values: [F64], response: F64, weight: F64) -> Outcome {
   claim (result == :rejected(:not_finite)) == has_bad_value(values, response, weight)
   claim (result == :accepted) == is_usable(values, response, weight)
   claim (result is :rejected(_)) == is_flawed(values, response, weight)
+  claim (result == :rejected(:negative_weight))
+    == (weight < 0.0 and not has_bad_value(values, response, weight))
 
   // Nearly every row passes this one test, which no NaN or infinity can.
   root = weight.sqrt()
