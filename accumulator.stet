@@ -20,6 +20,10 @@ pub fn Accumulator.new(take settled: Triangle) -> Accumulator {
 
 pub fn Accumulator.size(self) -> Size { @settled.size }
 
+pub spec fn Accumulator.is_blank(self) -> Bool {
+  every cell in @settled.cells + @recent.cells { cell == 0.0 }
+}
+
 // Rotates a row in. A short row is taken to begin with zeros.
 pub fn Accumulator.fold(edit self, take values: List<F64>) {
   claim @size() == old @size()

@@ -62,14 +62,36 @@ pub type Summary {
 }
   claim @accepted_rows >= 0 and @rejected_rows >= 0
   claim @accepted_rows + @rejected_rows <= Int.max_value()
+  claim are_distinct(@predictors)
 
   // The table doesn't grow with the rows.
   claim @table.size() == Int(@has_intercept) + @predictors.size + 1
 
 spec fn Summary.counted_rows(self) -> Int { @accepted_rows + @rejected_rows }
 
+spec fn are_distinct(names: [Text]) -> Bool {
+  every at, name in names { not names[..at].has(name) }
+}
+
+spec fn is_repeated(name: Text, names: [Text]) -> Bool {
+  any at, each in names { each == name and names[..at].has(name) }
+}
+
 // Starts a summary with no rows. Without an intercept, its fits pass through the origin.
 pub fn Summary.new(predictors: [Text], has_intercept: Bool = true) -> Summary fails Problem {
+  claim succeeds == are_distinct(predictors)
+  claim if fails problem {
+    problem is :repeated_predictor(name) and is_repeated(name, predictors)
+  }
+
+  claim if succeeds {
+    result.predictors == predictors and result.has_intercept == has_intercept
+  }
+
+  claim if succeeds {
+    result.accepted_rows == 0 and result.rejected_rows == 0 and result.table.is_blank()
+  }
+
   check_distinct(predictors)
   Summary {
     predictors: copy predictors,
@@ -85,8 +107,16 @@ fn column_count(predictors: [Text], has_intercept: Bool) -> Size {
 }
 
 fn check_distinct(names: [Text]) fails Problem {
+  claim succeeds == are_distinct(names)
+  claim if fails problem {
+    problem is :repeated_predictor(name) and is_repeated(name, names)
+  }
+
   var seen = Set<Text>()
-  for name in names {
+  for at, name in names {
+    invariant are_distinct(names[..at])
+    invariant every other: Text { seen.has(other) == names[..at].has(other) }
+
     if not seen.add(name) { fail :repeated_predictor(name) }
   }
 }
@@ -389,6 +419,12 @@ pub fn Fit.redundant(self) -> List<Text> {
 // Returns a predictor's estimate, or none if it's redundant. It fails if the fit has no such
 // predictor, so that a misspelled name doesn't pass for a redundant one.
 pub fn Fit.estimate(self, name: Str) -> Estimate? fails Problem {
+  claim succeeds == any term in @terms { term.name == name }
+  claim if fails problem { problem is :unknown_predictor(unknown) and unknown == name }
+  claim if succeeds {
+    any term in @terms { term.name == name and identical(result, term.estimate) }
+  }
+
   term = @terms.first_where(each => each.name == name) else fail :unknown_predictor(name)
   term.estimate
 }
