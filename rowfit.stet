@@ -334,11 +334,29 @@ spec fn Fit.gives_errors(self, are_given: Bool) -> Bool {
     }
 }
 
+spec fn is_out_of_range(estimate: Estimate?) -> Bool {
+  estimate is some(given)
+    and (not given.coefficient.is_finite()
+      or (given.standard_error is some(error) and not error.is_finite()))
+}
+
+spec fn Fit.is_in_range(self) -> Bool {
+  not is_out_of_range(@intercept) and every term in @terms { not is_out_of_range(term.estimate) }
+}
+
 // Fits the response to all of the predictors.
 pub fn Summary.fit(self, tolerance: Tolerance = default_tolerance) -> Fit fails Problem {
+  claim fails
+    == any each in @system_for(@predictors, tolerance).estimates() { is_out_of_range(each) }
+  claim if fails problem { problem is :out_of_range }
+  claim if succeeds { result.is_in_range() }
   claim if succeeds {
     result.terms.size == @predictors.size
       and every at, term in result.terms { term.name == @predictors[at] }
+  }
+
+  claim if succeeds {
+    0 <= result.degrees_of_freedom == @accepted_rows - result.fitted_count()
   }
 
   claim if succeeds { result.gives_errors(@accepted_rows > result.fitted_count()) }
@@ -350,30 +368,38 @@ pub fn Summary.fit(self, tolerance: Tolerance = default_tolerance) -> Fit fails 
 // here decides which of several that explain each other is redundant: the last.
 pub fn Summary.fit_subset(self, chosen: [Text], tolerance: Tolerance = default_tolerance) -> Fit
     fails Problem {
+  spec is_subset = are_distinct(chosen) and every name in chosen { @predictors.has(name) }
+  claim succeeds
+    == (is_subset
+      and every each in @system_for(chosen, tolerance).estimates() { not is_out_of_range(each) })
+  claim if fails problem {
+    match problem {
+      :repeated_predictor(name) => is_repeated(name, chosen)
+      :unknown_predictor(name) => chosen.has(name) and not @predictors.has(name)
+      :out_of_range => is_subset
+      else => false
+    }
+  }
+
+  claim if succeeds { result.is_in_range() }
   claim if succeeds {
     result.terms.size == chosen.size and every at, term in result.terms { term.name == chosen[at] }
   }
 
   claim if succeeds {
-    result.degrees_of_freedom == @accepted_rows - result.fitted_count()
+    0 <= result.degrees_of_freedom == @accepted_rows - result.fitted_count()
   }
 
   claim if succeeds { result.gives_errors(@accepted_rows > result.fitted_count()) }
 
   check_distinct(chosen)
-  first = Int(@has_intercept)
-  var columns = List.filled(first, 0)
-  for name in chosen {
-    position = @predictors.find(name) else fail :unknown_predictor(name)
-    columns.push(first + position)
-  }
-
-  system = System(@table.total(), columns, @accepted_rows, tolerance)
+  system = @system_for(chosen, tolerance)
   estimates = system.estimates()
   if estimates.any(each => each is some(estimate) and not is_finite(estimate)) {
     fail :out_of_range
   }
 
+  first = Int(@has_intercept)
   terms =
     List.filled_by(chosen.size, at => Term { name: chosen[at], estimate: estimates[first + at] })
   proof counts_agree(terms, system.is_fitted[first..])
@@ -386,6 +412,36 @@ pub fn Summary.fit_subset(self, chosen: [Text], tolerance: Tolerance = default_t
     residual_standard_error: system.residual_standard_error(),
     r_squared: system.r_squared(baseline: first),
   }
+}
+
+fn Summary.system_for(self, chosen: [Text], tolerance: Tolerance) -> System fails Problem {
+  System(@table.total(), @columns_of(chosen), @accepted_rows, tolerance)
+}
+
+// Returns the table's column for the intercept, if there is one, and then for each chosen
+// predictor.
+fn Summary.columns_of(self, chosen: [Text]) -> List<Int> fails Problem {
+  claim succeeds == every name in chosen { @predictors.has(name) }
+  claim if fails problem {
+    problem is :unknown_predictor(name) and chosen.has(name) and not @predictors.has(name)
+  }
+
+  claim if succeeds { result.size == Int(@has_intercept) + chosen.size }
+  claim if succeeds and @has_intercept { result[0] == 0 }
+  claim if succeeds {
+    every at, name in chosen {
+      @predictors.get(result[Int(@has_intercept) + at] - Int(@has_intercept)) == name
+    }
+  }
+
+  first = Int(@has_intercept)
+  var columns = List.filled(first, 0)
+  for name in chosen {
+    position = @predictors.find(name) else fail :unknown_predictor(name)
+    columns.push(first + position)
+  }
+
+  columns
 }
 
 proof fn counts_agree(terms: [Term], is_fitted: [Bool]) {

@@ -26,7 +26,9 @@ data Scale { length: F64, exponent: Int }
 // Takes the given columns of a table that stands for `rows` rows, and leaves out each one that
 // those before it explain.
 pub fn System.new(source: Triangle, columns: [Int], rows: Int, tolerance: F64) -> System {
+  require rows >= 0
   claim result.rows == rows and result.is_fitted.size == columns.size
+  claim result.degrees_of_freedom() >= 0
 
   all_columns = columns + [source.size - 1]
   scales = all_columns.map(column => {
@@ -43,7 +45,8 @@ pub fn System.new(source: Triangle, columns: [Int], rows: Int, tolerance: F64) -
 
   var system = System { table, scales, rows, is_fitted: [] }
   for column in 0..columns.size {
-    is_explained = system.is_explained(column, tolerance)
+    // With n rows, any n fitted columns explain all the others, whatever the rounding.
+    is_explained = system.degrees_of_freedom() == 0 or system.is_explained(column, tolerance)
     if is_explained { system.table.leave_out(column) }
     system.is_fitted.push(not is_explained)
   }

@@ -63,3 +63,19 @@ test "a standard error that doesn't fit in a float is refused" {
   rows = rows_of([[1e-200, 0.0], [0.0, 1e200]])
   expect summary_of(["a"], rows, has_intercept: false).fit() fails :out_of_range
 }
+
+test "a fit of any floats has no NaN, no negative error, and an R squared from 0 to 1" (
+  rows: List<(F64, F64, F64, F64)>,
+  has_intercept: Bool,
+) {
+  var summary = Summary(["a", "b"], has_intercept)
+  for (a, b, response, weight) in rows { _ = summary.add([a, b], response, weight) }
+  fit = summary.fit(tolerance: each(0.0, 1e-9)) catch :out_of_range { return }
+
+  expect fit.residual_sum_of_squares >= 0.0
+  if fit.residual_standard_error is some(error) { expect 0.0 <= error < F64.infinity() }
+  if fit.r_squared is some(share) { expect 0.0 <= share <= 1.0 }
+  for estimate in [fit.intercept, fit.estimate("a"), fit.estimate("b")] {
+    if estimate?.standard_error is some(error) { expect error >= 0.0 }
+  }
+}
