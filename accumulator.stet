@@ -24,6 +24,11 @@ pub spec fn Accumulator.is_blank(self) -> Bool {
   every cell in @settled.cells + @recent.cells { cell == 0.0 }
 }
 
+// Says that it has the rows that a table with these cells stands for, and no others.
+pub spec fn Accumulator.holds_only(self, cells: [F64]) -> Bool {
+  identical(@settled.cells, cells) and every cell in @recent.cells { cell == 0.0 }
+}
+
 // Rotates a row in. A short row is taken to begin with zeros.
 pub fn Accumulator.fold(edit self, take values: List<F64>) {
   claim @size() == old @size()

@@ -10,7 +10,7 @@ import ./accumulator { Accumulator }
 import ./rows { Batch, weigh }
 import ./screening { has_bad_value, is_flawed, is_usable, max_weighted_value, screen }
 import ./solving { System }
-import ./triangle { Triangle }
+import ./triangle { Triangle, are_plausible_cells }
 
 // What became of a row: it was `accepted`, `rejected(flaw)`, or sound but `weightless`.
 pub type Outcome = screening.Outcome
@@ -269,10 +269,32 @@ pub data Snapshot {
   cells: List<F64>,
 }
 
+spec fn Snapshot.is_plausible(self) -> Bool {
+  are_distinct(@predictors)
+    and @accepted_rows >= 0
+    and @rejected_rows >= 0
+    and @accepted_rows + @rejected_rows <= Int.max_value()
+    and are_plausible_cells(
+      Int(@has_intercept) + @predictors.size + 1,
+      @cells,
+      @accepted_rows,
+      1e290,
+    )
+}
+
+spec fn Snapshot.has_model_and_counts_of(self, summary: Summary) -> Bool {
+  @predictors == summary.predictors
+    and @has_intercept == summary.has_intercept
+    and @accepted_rows == summary.accepted_rows
+    and @rejected_rows == summary.rejected_rows
+}
+
 pub Summary is Bytes, Json
 
 pub Summary is StandIn {
   fn stand_in(self) -> Snapshot {
+    claim result.has_model_and_counts_of(self)
+
     Snapshot {
       predictors: @predictors,
       has_intercept: @has_intercept,
@@ -285,6 +307,17 @@ pub Summary is StandIn {
   rejection = "must be a summary that some rows could have made"
 
   fn from_stand_in(take snapshot: Snapshot) -> Summary? {
+    claim (result is not none) == (old snapshot).is_plausible()
+    claim if result is some(summary) {
+      (old snapshot).has_model_and_counts_of(summary)
+        and summary.table.holds_only((old snapshot).cells)
+    }
+
+    // A NaN or an infinity would spoil every summary that this one is merged into.
+    claim if result is not none {
+      every cell in (old snapshot).cells { cell.is_finite() }
+    }
+
     Snapshot { predictors, has_intercept, accepted_rows, rejected_rows, cells } = take snapshot
     check_distinct(predictors) catch _ { return none }
     if accepted_rows < 0 or rejected_rows < 0 { return none }

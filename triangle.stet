@@ -40,17 +40,54 @@ pub fn Triangle.new(size: Size) -> Triangle {
   Triangle { size, cells: List.filled(cell_count(size), 0.0) }
 }
 
+// One row of a table's cells, from its diagonal on. Each row is one cell shorter than the last.
+spec fn packed_row(size: Int, cells: [F64], row: Int) -> [F64] {
+  start = row * size - row * (row - 1) / 2
+  cells[start..start + size - row]
+}
+
+// No cell is longer than its column could be, and no more rows are started than were folded.
+pub spec fn are_plausible_cells(size: Int, cells: [F64], rows: Int, max_value: F64) -> Bool {
+  2 * cells.size == size * (size + 1)
+    and (every cell in cells {
+      cell.is_finite() and cell.abs() <= 2.0 * max_value * F64(rows).sqrt()
+    })
+    and (every row in 0..size {
+      is_started(packed_row(size, cells, row)) or is_unused(packed_row(size, cells, row))
+    })
+    and range_list(0, size).count(row => is_started(packed_row(size, cells, row))) <= rows
+}
+
+spec fn is_started(row: [F64]) -> Bool { row.size > 0 and row[0] > 0.0 }
+
+spec fn is_unused(row: [F64]) -> Bool {
+  every cell in row { cell == 0.0 }
+}
+
 // Returns none unless folding could have made these cells from `rows` rows, with no value larger
 // than `max_value`.
 pub fn Triangle.restore(size: Size, take cells: List<F64>, rows: Int, max_value: F64) -> Triangle? {
+  claim (result is not none) == are_plausible_cells(size, old cells, rows, max_value)
+  claim if result is some(triangle) {
+    triangle.size == size and identical(triangle.cells, old cells)
+  }
+
   // No cell is longer than its column. The 2 leaves room for rounding.
   max_cell = 2.0 * max_value * F64(rows).sqrt()
-  if cells.size != cell_count(size) or not cells.all(cell => cell.abs() <= max_cell) { return none }
+  if cells.size != cell_count(size) { return none }
+  if not cells.all(cell => cell.is_finite() and cell.abs() <= max_cell) { return none }
 
   // Each folded row starts at most one row of the table, and gives it a positive diagonal.
   triangle = Triangle { size, cells }
   var started = 0
   for at in 0..size {
+    invariant started
+      == range_list(0, at).count(row => is_started(packed_row(size, triangle.cells, row)))
+    invariant every row in 0..at {
+      is_started(packed_row(size, triangle.cells, row))
+        or is_unused(packed_row(size, triangle.cells, row))
+    }
+
     row = triangle.row(at)
     if row[0] > 0.0 { started += 1 } else if row.any(cell => cell != 0.0) { return none }
   }
@@ -69,6 +106,7 @@ pub fn Triangle.at(self, row: Int, column: Int) -> F64 {
 // Returns a row from its diagonal on.
 pub fn Triangle.row(self, row: Int) -> [F64] {
   require 0 <= row < @size
+  claim identical(result, packed_row(@size, @cells, row))
 
   @cells[@row_start(row)..][..@size - row]
 }

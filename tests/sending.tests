@@ -1,7 +1,7 @@
 import bytes
 import json
 import rowfit { Summary }
-import ./helpers { Samples, agrees, coefficient, sample_names, summary_of }
+import ./helpers { Samples, agrees, coefficient, doubled, rows_of, sample_names, summary_of }
 
 test "a summary reads back with the same counts and the very same fit" (
   samples: Samples,
@@ -20,11 +20,19 @@ test "a summary reads back with the same counts and the very same fit" (
   }
 }
 
-test "a summary of any floats reads back" (rows: List<(F64, F64, F64, F64)>) {
-  var sent = Summary(["a", "b"])
+test "a summary of any floats reads back" (rows: List<(F64, F64, F64, F64)>, has_intercept: Bool) {
+  var sent = Summary(["a", "b"], has_intercept)
   for (a, b, response, weight) in rows { _ = sent.add([a, b], response, weight) }
   saved = bytes.encode(sent)
   expect bytes.try_decode<Summary>(saved) is some(received) and bytes.encode(received) == saved
+  text = json.encode(sent)
+  expect json.try_decode<Summary>(text) is some(received) and bytes.encode(received) == saved
+}
+
+test "a summary of the largest values reads back, however many rows it has" {
+  sent = doubled(summary_of(["a"], rows_of([[1e290, -1e290]])), each(0, 10, 62))
+  expect bytes.try_decode<Summary>(bytes.encode(sent)) is some(received)
+    and received.fit() == sent.fit()
 }
 
 const written =
@@ -42,6 +50,7 @@ test "a summary that no rows could have made is refused" {
     ("[2,6,1]", "[2,6]"),
     ("[2,6,1]", `[2,"NaN",1]`),
     ("[2,6,1]", "[2,1e308,1]"),
+    ("[2,6,1]", "[2,3e290,1]"),
     ("[2,6,1]", "[-2,6,1]"),
     ("[2,6,1]", "[0,6,1]"),
     (`"accepted_rows":2`, `"accepted_rows":1`),
