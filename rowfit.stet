@@ -114,7 +114,6 @@ fn check_distinct(names: [Text]) fails Problem {
 
   var seen = Set<Text>()
   for at, name in names {
-    invariant are_distinct(names[..at])
     invariant every other: Text { seen.has(other) == names[..at].has(other) }
 
     if not seen.add(name) { fail :repeated_predictor(name) }
