@@ -6,6 +6,7 @@ SPEC.md leaves these open. Each has the answer that the package gives today.
 - **What about a weight of zero or less?** A negative weight is rejected and counted. A sound row of weight 0 changes nothing at all, so it can't bring standard errors out early.
 - **Which predictors are "earlier"?** The intercept, and then those that come before in the list that is being fitted.
 - **What is the tolerance measured against?** The predictor's own weighted length, about zero and not about its mean. So its unit doesn't matter, but a large offset does.
+- **Should reading refuse a summary that counts rows, but has nothing in the intercept's column?** No rows could have made one, but it's read today, and merging it adds to the row count alone. Refusing it would narrow the saved format, which takes `stet accept` with `Summary:lost`, or a new version.
 
 ## Rules that must always hold
 1. The coefficients, standard errors and fit of any subset are those of weighted least squares on the accepted rows, even where summing squares would have lost them.
@@ -23,6 +24,7 @@ SPEC.md leaves these open. Each has the answer that the package gives today.
 - A row of weight 0 that has a missing or infinite value is rejected.
 - R squared is about the weighted mean, or about 0 if there's no intercept. It's none if the response doesn't vary.
 - A fit fails with `out_of_range` if a coefficient or a standard error is too large for a float. A residual sum of squares that is too large is infinite.
-- A tolerance is at least 0 and less than 1. Rounding error is allowed for as well, at about 1e-15 times the root of the row count, of the lengths of the columns involved.
+- A tolerance is at least 0 and less than 1. Rounding error is allowed for as well, at about 1e-15 times the root of the row count, of the lengths of the columns involved. R squared is none if the response varies by no more than that share of its own length.
+- A value times the root of its weight loses digits below about 1e-308, and counts as 0 below about 1e-324. Its row is still accepted.
 - Batches and merges can change a fit's last digits, since rows are then rounded in another order.
 - Merging the same shard twice counts its rows twice.

@@ -61,19 +61,25 @@ With a dozen predictors, a billion rows took 100 seconds in batches on one core,
 
 ## What's proved
 These hold for every call that returns.
-- A row with a missing or infinite value adds 1 to the rejection count and changes nothing else. A row of the right size with a positive weight and values within the limit is counted as accepted, once, unless the counts would overflow.
-- A batch's rows are counted by the same rules, and a batch with no accepted row changes only the rejection count. Looking up each row's weight is only tested.
+- A new summary has the given predictors and intercept, no rows and a table of zeros. It's refused only if a name is repeated, and the problem gives that name.
+- A row is refused only if it's the wrong size or the counts would overflow. Otherwise one with a missing or infinite value adds 1 to the rejection count and changes nothing else, and one with a positive weight and values within the limit is counted as accepted, once.
+- A batch's rows are counted by the same rules, each with its own values and weight. A batch with no accepted row changes only the rejection count.
 - A merge adds up both counts. It's refused only if the models differ or the counts would overflow.
-- An `add`, `add_batch` or `merge` that fails leaves the summary as it was.
-- A fit has one term for each chosen predictor, in order, and `redundant()` names exactly those that have no coefficient.
+- An `add`, `add_batch` or `merge` that fails gives the problem for its cause, and leaves the summary as it was.
+- A fit is refused exactly if a chosen name is repeated or unknown, which the problem then gives, or with `:out_of_range` if a coefficient or a standard error came out as infinite or NaN. So those in a fit are always finite. That they only overflow when the true value is too large is only tested.
+- A fit has one term for each chosen predictor, in order. `redundant()` names exactly those that have no coefficient. `estimate(name)` gives the estimate of a term with that name, and fails only if there's none.
+- The degrees of freedom are the accepted rows less the fitted coefficients. They're never negative, because a fit stops keeping predictors once it has a coefficient for each row.
 - Every coefficient in a fit has a standard error if there are more accepted rows than fitted coefficients, and otherwise none has.
+- A summary is written with its own predictors, intercept and counts, and one that is read has those and the cells that it was given. It's refused exactly if a name is repeated, a count is negative or too large, or the table has the wrong shape, a cell that is too large or not finite, or more rows in use than were accepted. This proof stops at the `Snapshot`, so its bytes and JSON are only tested.
 - The size of the table depends only on the number of predictors and on whether there's an intercept.
 
 ## What's only tested
-None of the arithmetic is proved: the values in a fit, which predictors are found redundant, and that a fit is given and not refused.
-- Fits of generated rows, in any subset and from merged shards, are compared with least squares in exact fractions. Longley's data gives NIST's certified values to 10 digits.
-- Batches are compared with adding their rows one by one. Bad rows among good ones don't change a fit's last bit.
-- A summary reads back with the same fit, and one of the wrong shape or with impossible numbers is refused. There is no checksum, so a number that was changed to another plausible one isn't noticed.
-- Over a long stream, coefficients don't drift and a redundant predictor is still found. test/long_stream.stet tries millions of rows, and slow/billion_rows.stet a billion.
+None of the arithmetic is proved: what an accepted row or a merge does to the table, the values in a fit, and which predictors are found redundant.
+- Fits of generated rows, in any subset and from merged shards, are compared with least squares in exact fractions. So are summaries that were merged up to 2^58 rows. Longley's data gives NIST's certified values to 10 digits, and models of up to 130 predictors give the fit that is worked out by hand.
+- The default tolerance and the allowance for rounding are tried from just above and just below, the second both for predictors and for R squared. That real rounding error stays within the allowance is tried on long runs of one weight.
+- Generated floats of any size give no NaN, no negative standard error and no R squared outside 0 to 1.
+- Batches of up to 100,000 rows are compared with adding their rows one by one. Bad rows among good ones don't change a fit's last bit.
+- A summary that was written is accepted when it's read, and has the same fit. There is no checksum, so a number that was changed to another plausible one isn't noticed.
+- Over a long stream, the coefficients, standard errors, residuals and R squared don't drift, and a redundant predictor is still found. test/long_stream.stet tries millions of rows, and slow/billion_rows.stet a billion.
 
-Indexes are checked at run time where they aren't proved.
+Indexes and integer overflow are checked at run time where they aren't proved.
