@@ -23,6 +23,19 @@ test "a long run of one weight doesn't make up variation" {
   }
 }
 
+// Now and then a reference meter is read, whose error is a millionth of the usual one's.
+test "a few heavy rows among light ones don't make up variation" {
+  var summary = Summary(["time", "elapsed"])
+  for at in 0..=10_000 {
+    elapsed = F64(at * at % 86_400)
+    _ = summary.add([1.8e9 + elapsed, elapsed], 20.0, if at % 5000 == 0 { 1e12 } else { 1.0 })
+  }
+
+  fit = summary.fit()
+  expect fit.redundant() == ["elapsed"]
+  expect fit.r_squared is none
+}
+
 test "a predictor is redundant just below the allowance for rounding, and real just above it" {
   doublings = each(5, 15, 29, 40)
   (share, is_redundant) = each((0.7, true), (1.2, false))
