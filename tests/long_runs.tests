@@ -1,0 +1,55 @@
+// Rounding error mustn't build up, whatever the weights and however the rows reach a summary.
+
+import random
+import rowfit { Summary }
+import ./helpers { Row, add_as_batch, agrees, intercept }
+
+type Way = one_by_one | in_one_batch | as_shards
+
+const names: List<Text> = ["time", "elapsed", "constant"]
+
+fn summarize(rows: [Row], way: Way) -> Summary {
+  var summary = Summary(names)
+  match way {
+    :one_by_one => for row in rows { add(edit summary, row) }
+    :in_one_batch => add_as_batch(edit summary, rows)
+    :as_shards => for row in rows { summary.merge(shard_of(row)) }
+  }
+
+  summary
+}
+
+fn add(edit summary: Summary, row: Row) { _ = summary.add(row.values, row.response, row.weight) }
+
+fn shard_of(row: Row) -> Summary {
+  var shard = Summary(names)
+  add(edit shard, row)
+  shard
+}
+
+// Runs of one weight, each after a row that is up to 1e14 times as heavy. Only the time says
+// anything, and the response is always `level`.
+fn uneven_rows(edit rng: random.Rng, level: F64) -> List<Row> {
+  var weights = List<F64>()
+  for _ in 0..3 {
+    light = 0.1 + rng.float()
+    weights.push(light * F64(10).pow(14.0 * rng.float()))
+    weights.grow_by(rng.below(1000), light)
+  }
+
+  weights.map(weight => {
+    elapsed = F64(rng.below(86_400))
+    Row { values: [1.8e9 + elapsed, elapsed, 7.0], response: level, weight }
+  })
+}
+
+test "what doesn't vary in the rows doesn't vary in their summary" (seed: u16) {
+  var rng = random.new(seed)
+  level = 100.0 * rng.float()
+  summary = summarize(uneven_rows(edit rng, level), each(Way.all))
+  expect agrees(intercept(summary.fit_subset([])), level, 14)
+
+  fit = summary.fit(tolerance: 0.0)
+  expect fit.redundant() == ["elapsed", "constant"]
+  expect fit.r_squared is none
+}
