@@ -3,16 +3,20 @@
 // Each rotation of a row has to wait for the square root and the division of the one before it.
 // Rows that go to different tables don't wait for each other.
 
-import ./accumulator { Accumulator }
-import ./triangle { Rotation, cell_count }
+import ./triangle { Rotation, Triangle, cell_count }
 
 const lane_count = 16
 
 type Vector = [F64; lane_count]
 
-// The cells are laid out as a Triangle's are. `waiting` has a vector for each column, whose first
-// `waiting_rows` lanes hold rows that haven't been folded in yet.
-pub type Lanes { cells: List<Vector>, waiting: List<Vector>, waiting_rows: Int }
+// The cells and carries are laid out as a Triangle's are. `waiting` has a vector for each column,
+// whose first `waiting_rows` lanes hold rows that haven't been folded in yet.
+pub type Lanes {
+  cells: List<Vector>,
+  carries: List<Vector>,
+  waiting: List<Vector>,
+  waiting_rows: Int,
+}
 
 // Says whether lanes are faster than one table. With few rows, merging them at the end takes longer
 // than they saved, and with many columns, they no longer fit in the processor's cache.
@@ -21,6 +25,7 @@ pub fn are_worthwhile(size: Size, rows: Size) -> Bool { size <= 100 and rows >= 
 pub fn Lanes.new(size: Size) -> Lanes {
   Lanes {
     cells: List.filled(cell_count(size), [0.0; lane_count]),
+    carries: List.filled(cell_count(size), [0.0; lane_count]),
     waiting: List.filled(size, [0.0; lane_count]),
     waiting_rows: 0,
   }
@@ -32,18 +37,18 @@ pub inline fn Lanes.fold(edit self, values: [F64]) {
   for column, value in values { @waiting[column][@waiting_rows] = value }
   @waiting_rows += 1
   if @waiting_rows == lane_count {
-    rotate_in(edit @cells, edit @waiting)
+    rotate_in(edit @cells, edit @carries, edit @waiting)
     @waiting_rows = 0
   }
 }
 
 // Folds every row that the lanes were given into one table.
-pub fn Lanes.merge_into(self, edit table: Accumulator) {
-  require table.size() == @waiting.size
-  claim table.size() == old table.size()
+pub fn Lanes.merge_into(self, edit table: Triangle) {
+  require table.size == @waiting.size
+  claim table.size == old table.size
 
   var start = 0
-  for length in reverse 1..=table.size() {
+  for length in reverse 1..=table.size {
     row = @cells[start..start + length]
     for lane in 0..lane_count { table.fold(row.map(cell => cell[lane])) }
     start += length
@@ -52,29 +57,38 @@ pub fn Lanes.merge_into(self, edit table: Accumulator) {
   for lane in 0..@waiting_rows { table.fold(@waiting.map(value => value[lane])) }
 }
 
-simd fn rotate_in(edit cells: [Vector], edit values: [Vector]) {
+simd fn rotate_in(edit cells: [Vector], edit carries: [Vector], edit values: [Vector]) {
   var start = 0
   for column in 0..values.size {
     edit rest = values[column..]
     edit row = cells[start..start + rest.size]
+    edit carried = carries[start..start + rest.size]
     start += rest.size
 
-    var cosines = [0.0; lane_count], sines = [0.0; lane_count], pivots = row[0]
-    entries = rest[0]
+    var cosines = [0.0; lane_count], sines = [0.0; lane_count]
+    var wholes = [0.0; lane_count], offsets = [0.0; lane_count]
+    (pivots, entries) = (row[0], rest[0])
     for lane in 0..lane_count {
       rotation = Rotation.of(pivots[lane], entries[lane])
-      (cosines[lane], sines[lane], pivots[lane]) = (rotation.cosine, rotation.sine, rotation.length)
+      (cosines[lane], sines[lane]) = (rotation.cosine, rotation.sine)
+      (wholes[lane], offsets[lane]) = (rotation.whole, rotation.offset)
     }
 
-    row[0] = pivots
-    for at in 1..rest.size {
-      var cell = row[at], value = rest[at]
+    for at in 0..rest.size {
+      var cell = row[at], carry = carried[at], value = rest[at]
       for lane in 0..lane_count {
-        rotation = Rotation { cosine: cosines[lane], sine: sines[lane], length: pivots[lane] }
-        (cell[lane], value[lane]) = rotation.apply(cell[lane], value[lane])
+        rotation = Rotation {
+          cosine: cosines[lane],
+          sine: sines[lane],
+          whole: wholes[lane],
+          offset: offsets[lane],
+        }
+
+        (cell[lane], carry[lane], value[lane]) =
+          rotation.apply(cell[lane], carry[lane], value[lane])
       }
 
-      (row[at], rest[at]) = (cell, value)
+      (row[at], carried[at], rest[at]) = (cell, carry, value)
     }
   }
 }

@@ -6,7 +6,6 @@ pub module
 
 import bytes { Bytes }
 import json { Json }
-import ./accumulator { Accumulator }
 import ./rows { Batch, weigh }
 import ./screening { has_bad_value, is_flawed, is_usable, max_weighted_value, screen }
 import ./solving { System }
@@ -58,14 +57,14 @@ pub type Summary {
   pub readonly has_intercept: Bool,
   pub readonly accepted_rows: Int,
   pub readonly rejected_rows: Int,
-  table: Accumulator,
+  table: Triangle,
 }
   claim @accepted_rows >= 0 and @rejected_rows >= 0
   claim @accepted_rows + @rejected_rows <= Int.max_value()
   claim are_distinct(@predictors)
 
   // The table doesn't grow with the rows.
-  claim @table.size() == Int(@has_intercept) + @predictors.size + 1
+  claim @table.size == Int(@has_intercept) + @predictors.size + 1
 
 spec fn Summary.counted_rows(self) -> Int { @accepted_rows + @rejected_rows }
 
@@ -98,7 +97,7 @@ pub fn Summary.new(predictors: [Text], has_intercept: Bool = true) -> Summary fa
     has_intercept,
     accepted_rows: 0,
     rejected_rows: 0,
-    table: Accumulator(Triangle.new(column_count(predictors, has_intercept))),
+    table: Triangle.new(column_count(predictors, has_intercept)),
   }
 }
 
@@ -168,7 +167,7 @@ pub fn Summary.add(edit self, values: [F64], response: F64, weight: F64 = 1.0) -
   outcome = screen(values, response, weight)
   match outcome {
     :accepted => {
-      var row = List.filled(@table.size(), 0.0)
+      var row = List.filled(@table.size, 0.0)
       weigh(edit row, values, response, weight)
       @table.fold(row)
       @accepted_rows += 1
@@ -299,7 +298,7 @@ pub Summary is StandIn {
       has_intercept: @has_intercept,
       accepted_rows: @accepted_rows,
       rejected_rows: @rejected_rows,
-      cells: @table.total().cells,
+      cells: @table.cells,
     }
   }
 
@@ -309,7 +308,7 @@ pub Summary is StandIn {
     claim (result is not none) == (old snapshot).is_plausible()
     claim if result is some(summary) {
       (old snapshot).has_model_and_counts_of(summary)
-        and summary.table.holds_only((old snapshot).cells)
+        and identical(summary.table.cells, (old snapshot).cells)
     }
 
     // A NaN or an infinity would spoil every summary that this one is merged into.
@@ -323,7 +322,7 @@ pub Summary is StandIn {
     if accepted_rows.checked_add(rejected_rows) is none { return none }
 
     size = column_count(predictors, has_intercept)
-    table = Accumulator(try Triangle.restore(size, cells, accepted_rows, max_weighted_value))
+    table = try Triangle.restore(size, cells, accepted_rows, max_weighted_value)
     Summary { predictors, has_intercept, accepted_rows, rejected_rows, table }
   }
 }
@@ -447,7 +446,7 @@ pub fn Summary.fit_subset(self, chosen: [Text], tolerance: Tolerance = default_t
 }
 
 fn Summary.system_for(self, chosen: [Text], tolerance: Tolerance) -> System fails Problem {
-  System(@table.total(), @columns_of(chosen), @accepted_rows, tolerance)
+  System(@table, @columns_of(chosen), @accepted_rows, tolerance)
 }
 
 // Returns the table's column for the intercept, if there is one, and then for each chosen

@@ -1,8 +1,8 @@
 // Takes rows from the form that callers give them in to the form that the table needs.
 
-import ./accumulator { Accumulator }
 import ./lanes { Lanes }
 import ./screening { is_flawed, is_usable }
+import ./triangle { Triangle }
 
 // `values` holds `width` values for each response. With no weights, each row's is 1.
 pub data Batch { width: Size, values: [F64], responses: [F64], weights: [F64]? }
@@ -39,12 +39,12 @@ pub fn Batch.weight_at(self, at: Int) -> F64 {
 }
 
 // Folds in the rows at these positions, which must have passed screening.
-pub fn Batch.fold_into(self, edit table: Accumulator, positions: [Int]) {
-  claim table.size() == old table.size()
+pub fn Batch.fold_into(self, edit table: Triangle, positions: [Int]) {
+  claim table.size == old table.size
   claim if positions.is_empty() { identical(table, old table) }
 
-  var side_by_side: Lanes? = none, row = List.filled(table.size(), 0.0)
-  if lanes.are_worthwhile(table.size(), positions.size) { side_by_side = Lanes(table.size()) }
+  var side_by_side: Lanes? = none, row = List.filled(table.size, 0.0)
+  if lanes.are_worthwhile(table.size, positions.size) { side_by_side = Lanes(table.size) }
   for at in positions {
     weigh(edit row, @values_at(at), @responses[at], @weight_at(at))
     if edit side_by_side is some(tables) { tables.fold(row) } else { table.fold(row) }

@@ -4,18 +4,31 @@
 // question about the rows has the same answer for the table.
 
 // The cells hold each row from its diagonal on, one row after another.
-pub type Triangle { pub readonly size: Size, pub readonly cells: List<F64> }
+//
+// A late or light row changes a cell by very little, and a run of such changes is rounded the same
+// way each time. So each cell has a carry: what was rounded off it, to be added to its next change.
+pub type Triangle {
+  pub readonly size: Size,
+  pub readonly cells: List<F64>,
+  pub readonly carries: List<F64>,
+}
   claim @cells.size == @size * (@size + 1) / 2
+  claim @carries.size == @cells.size
 
 // A Givens rotation, which turns the pair (pivot, entry) into (length, 0).
-pub data Rotation { cosine: F64, sine: F64, length: F64 }
+//
+// The cosine is also given as `whole + offset`, where `whole` is the nearer of 0 and 1. That keeps
+// the digits of a cosine that is nearly 1.
+pub data Rotation { cosine: F64, sine: F64, whole: F64, offset: F64 }
 
 // Powers of two, so that scaling by them is exact.
 const scale_up = F64(1).ldexp(600)
 const scale_down = F64(1).ldexp(-600)
 
 pub inline fn Rotation.of(pivot: F64, entry: F64) -> Rotation {
-  if entry == 0.0 { return Rotation { cosine: 1.0, sine: 0.0, length: pivot } }
+  if entry == 0.0 {
+    return Rotation { cosine: 1.0, sine: 0.0, whole: 1.0, offset: 0.0 }
+  }
 
   // A pair whose squares would overflow or vanish is scaled first.
   magnitude = pivot + entry.abs()
@@ -23,21 +36,28 @@ pub inline fn Rotation.of(pivot: F64, entry: F64) -> Rotation {
   (a, b) = (pivot * scale, entry * scale)
   length = (a * a + b * b).sqrt()
   (cosine, sine) = (a / length, b / length)
-
-  // The pivot is turned just as the other cells will be. Over a long run of one weight, `length`
-  // rounds the same way each time, and would drift away from them.
-  Rotation { cosine, sine, length: cosine * pivot + sine * entry }
+  (whole, offset) = if cosine > 0.5 { (1.0, -sine * sine / (1.0 + cosine)) } else { (0.0, cosine) }
+  Rotation { cosine, sine, whole, offset }
 }
 
-// Returns the new values of a cell of the table and of the incoming value in the same column.
-pub inline fn Rotation.apply(self, cell: F64, value: F64) -> (F64, F64) {
-  (@cosine * cell + @sine * value, @cosine * value - @sine * cell)
+// Returns the new values of a cell of the table, of its carry, and of the incoming value in the
+// same column.
+pub inline fn Rotation.apply(self, cell: F64, carry: F64, value: F64) -> (F64, F64, F64) {
+  base = @whole * cell
+  change = @sine * value + @offset * cell + @cosine * carry
+  turned = base + change
+  (turned, change - (turned - base), @cosine * value - @sine * cell)
 }
 
 pub fn cell_count(size: Size) -> Int { size * (size + 1) / 2 }
 
 pub fn Triangle.new(size: Size) -> Triangle {
-  Triangle { size, cells: List.filled(cell_count(size), 0.0) }
+  zeros = List.filled(cell_count(size), 0.0)
+  Triangle { size, cells: zeros, carries: zeros }
+}
+
+pub spec fn Triangle.is_blank(self) -> Bool {
+  every number in @cells + @carries { number == 0.0 }
 }
 
 // One row of a table's cells, from its diagonal on. Each row is one cell shorter than the last.
@@ -78,7 +98,7 @@ pub fn Triangle.restore(size: Size, take cells: List<F64>, rows: Int, max_value:
   if not cells.all(cell => cell.is_finite() and cell.abs() <= max_cell) { return none }
 
   // Each folded row starts at most one row of the table, and gives it a positive diagonal.
-  triangle = Triangle { size, cells }
+  triangle = Triangle { size, carries: List.filled(cells.size, 0.0), cells }
   var started = 0
   for at in 0..size {
     invariant started
@@ -116,20 +136,31 @@ pub fn Triangle.fold(edit self, take values: List<F64>) {
   require values.size <= @size
 
   start = @row_start(@size - values.size)
-  rotate_in(edit @cells[start..], edit values)
+  rotate_in(edit @cells[start..], edit @carries[start..], edit values)
 }
 
-simd fn rotate_in(edit cells: [F64], edit values: [F64]) {
+// Takes in all the rows that another table stands for.
+pub fn Triangle.merge(edit self, other: Triangle) {
+  require other.size == @size
+  claim @size == old @size
+
+  for row in 0..other.size { @fold(copy other.row(row)) }
+}
+
+simd fn rotate_in(edit cells: [F64], edit carries: [F64], edit values: [F64]) {
   var start = 0
   for column in 0..values.size {
     edit rest = values[column..]
     edit row = cells[start..start + rest.size]
+    edit carried = carries[start..start + rest.size]
     start += rest.size
     if rest[0] == 0.0 { continue }
 
     rotation = Rotation.of(row[0], rest[0])
-    row[0] = rotation.length
-    for at in 1..rest.size { (row[at], rest[at]) = rotation.apply(row[at], rest[at]) }
+    (row[0], carried[0], _) = rotation.apply(row[0], carried[0], rest[0])
+    for at in 1..rest.size {
+      (row[at], carried[at], rest[at]) = rotation.apply(row[at], carried[at], rest[at])
+    }
   }
 }
 
@@ -148,6 +179,7 @@ pub fn Triangle.leave_out(edit self, column: Int) {
   end = start + @size - column
   rest = copy @cells[start + 1..end]
   @cells[start..end].fill(0.0)
+  @carries[start..end].fill(0.0)
   @fold(rest)
 }
 

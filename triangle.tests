@@ -32,3 +32,19 @@ test "values whose squares don't fit in a float keep their length" {
   triangle = triangle_of(1, [[3.0 * unit], [-4.0 * unit]])
   expect (triangle.at(0, 0) / unit).is_near(5.0, 1e-14)
 }
+
+test "a long run of rows is all kept, and so is its precision" {
+  count = 327_687
+  var triangle = Triangle.new(2), merged = Triangle.new(2)
+  for _ in 0..count { triangle.fold([1.0, 0.1]) }
+  merged.merge(triangle)
+  for table in [triangle, merged] {
+    expect (table.at(0, 0) / F64(count).sqrt()).is_near(1.0, 1e-15)
+    expect (table.at(0, 1) / table.at(0, 0)).is_near(0.1, 1e-16)
+  }
+}
+
+test "a heavy row leaves all the digits of what a light one put in the table" {
+  triangle = triangle_of(2, [[1e-12, 3e-12], [1.0, 0.0]])
+  expect (triangle.at(0, 1) / 3e-24).is_near(1.0, 1e-15)
+}

@@ -25,7 +25,6 @@ test "billions of rows have the exact fit, with its standard errors" {
   }
 }
 
-// Each shard has some rows that have settled, and some that are recent.
 test "long shards lose no rows when they're sent and merged" {
   shard = summary_of(sample_names, List.filled(7000, block).flat_map(rows => rows))
   var merged = copy shard
