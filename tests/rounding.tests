@@ -1,5 +1,6 @@
 // Tells rounding error from real variation. Neither may pass for the other.
 
+import bytes
 import random
 import rowfit { Summary }
 import ./helpers { agrees, coefficient, doubled, expect_same_fit, rows_of, summary_of }
@@ -24,16 +25,43 @@ test "a long run of one weight doesn't make up variation" {
 }
 
 // Now and then a reference meter is read, whose error is a millionth of the usual one's.
-test "a few heavy rows among light ones don't make up variation" {
-  var summary = Summary(["time", "elapsed"])
-  for at in 0..=10_000 {
-    elapsed = F64(at * at % 86_400)
-    _ = summary.add([1.8e9 + elapsed, elapsed], 20.0, if at % 5000 == 0 { 1e12 } else { 1.0 })
-  }
+fn add_reading(edit summary: Summary, at: Int) {
+  elapsed = F64(at * at % 86_400)
+  _ = summary.add([1.8e9 + elapsed, elapsed], 20.0, if at % 5000 == 0 { 1e12 } else { 1.0 })
+}
 
+fn expect_no_made_up_variation(summary: Summary) {
   fit = summary.fit()
   expect fit.redundant() == ["elapsed"]
   expect fit.r_squared is none
+}
+
+test "a few heavy rows among light ones don't make up variation" {
+  var summary = Summary(["time", "elapsed"])
+  for at in 0..=10_000 { add_reading(edit summary, at) }
+  expect_no_made_up_variation(summary)
+}
+
+test "saving a summary and reading it back after each row doesn't make up variation" {
+  var summary = Summary(["time", "elapsed"])
+  for at in 0..=10_000 {
+    add_reading(edit summary, at)
+    summary = bytes.try_decode<Summary>(bytes.encode(summary)) else panic("it wasn't read back")
+  }
+
+  expect_no_made_up_variation(summary)
+}
+
+test "merging the total so far into each new shard doesn't make up variation" {
+  var total = Summary(["time", "elapsed"])
+  for at in 0..=10_000 {
+    var shard = Summary(["time", "elapsed"])
+    add_reading(edit shard, at)
+    shard.merge(total)
+    total = shard
+  }
+
+  expect_no_made_up_variation(total)
 }
 
 test "a predictor is redundant just below the allowance for rounding, and real just above it" {
