@@ -1,10 +1,11 @@
 // Rounding error mustn't build up, whatever the weights and however the rows reach a summary.
 
+import bytes
 import random
 import rowfit { Summary }
 import ./helpers { Row, add_as_batch, agrees, intercept }
 
-type Way = one_by_one | in_one_batch | as_shards
+type Way = one_by_one | in_one_batch | as_shards | into_each_shard | saved_after_each
 
 const names: List<Text> = ["time", "elapsed", "constant"]
 
@@ -14,6 +15,14 @@ fn summarize(rows: [Row], way: Way) -> Summary {
     :one_by_one => for row in rows { add(edit summary, row) }
     :in_one_batch => add_as_batch(edit summary, rows)
     :as_shards => for row in rows { summary.merge(shard_of(row)) }
+    :into_each_shard => for row in rows {
+      so_far = replace(edit summary, shard_of(row))
+      summary.merge(so_far)
+    }
+    :saved_after_each => for row in rows {
+      add(edit summary, row)
+      summary = bytes.try_decode<Summary>(bytes.encode(summary)) else panic("it wasn't read back")
+    }
   }
 
   summary

@@ -1,7 +1,9 @@
 import bytes
 import json
 import rowfit { Summary }
-import ./helpers { Samples, agrees, coefficient, doubled, rows_of, sample_names, summary_of }
+import ./helpers {
+  Samples, add_as_batch, agrees, coefficient, doubled, rows_of, sample_names, summary_of,
+}
 
 test "a summary reads back with the same counts and the very same fit" (
   samples: Samples,
@@ -18,6 +20,23 @@ test "a summary reads back with the same counts and the very same fit" (
       and received.rejected_rows == sent.rejected_rows
     expect received.fit() == sent.fit()
   }
+}
+
+test "a summary that was read goes on just as the one that was written" (
+  earlier: Samples,
+  later: Samples,
+  has_intercept: Bool,
+) {
+  var sent = summary_of(sample_names, earlier.map(sample => sample.row()), has_intercept)
+  var received = match each("bytes", "JSON") {
+    "bytes" => bytes.try_decode<Summary>(bytes.encode(sent)) else panic("it wasn't read back")
+    else => json.decode<Summary>(json.encode(sent))
+  }
+
+  rows = later.map(sample => sample.row())
+  add_as_batch(edit sent, rows)
+  add_as_batch(edit received, rows)
+  expect received.fit() == sent.fit()
 }
 
 test "a summary of any floats reads back" (rows: List<(F64, F64, F64, F64)>, has_intercept: Bool) {
