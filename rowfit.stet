@@ -9,7 +9,7 @@ import json { Json }
 import ./rows { Batch, weigh }
 import ./screening { has_bad_value, is_flawed, is_usable, max_weighted_value, screen }
 import ./solving { System }
-import ./triangle { Triangle, are_plausible_cells }
+import ./triangle { Triangle, are_plausible_carries, are_plausible_cells }
 
 // What became of a row: it was `accepted`, `rejected(flaw)`, or sound but `weightless`.
 pub type Outcome = screening.Outcome
@@ -251,7 +251,15 @@ pub fn Summary.merge(edit self, other: Summary) fails Problem {
 
   @check_room(other.accepted_rows + other.rejected_rows)
 
-  @table.merge(other.table)
+  // The table that is folded in loses its carries. If that could be the one with more rows, a
+  // total that is merged into each new shard would be rounded again every time.
+  if other.accepted_rows > @accepted_rows {
+    smaller = replace(edit @table, copy other.table)
+    @table.merge(smaller)
+  } else {
+    @table.merge(other.table)
+  }
+
   @accepted_rows += other.accepted_rows
   @rejected_rows += other.rejected_rows
 }
@@ -265,6 +273,9 @@ pub data Snapshot {
 
   // The triangular table's rows, each from its diagonal on.
   cells: List<F64>,
+
+  // What was rounded off each cell. With none, the cells are taken as exact.
+  carries: List<F64> = [],
 }
 
 spec fn Snapshot.is_plausible(self) -> Bool {
@@ -278,6 +289,7 @@ spec fn Snapshot.is_plausible(self) -> Bool {
       @accepted_rows,
       1e290,
     )
+    and are_plausible_carries(@cells, @carries)
 }
 
 spec fn Snapshot.has_model_and_counts_of(self, summary: Summary) -> Bool {
@@ -292,6 +304,7 @@ pub Summary is Bytes, Json
 pub Summary is StandIn {
   fn stand_in(self) -> Snapshot {
     claim result.has_model_and_counts_of(self)
+    claim identical(result.cells, @table.cells) and identical(result.carries, @table.carries)
 
     Snapshot {
       predictors: @predictors,
@@ -299,6 +312,7 @@ pub Summary is StandIn {
       accepted_rows: @accepted_rows,
       rejected_rows: @rejected_rows,
       cells: @table.cells,
+      carries: @table.carries,
     }
   }
 
@@ -308,21 +322,22 @@ pub Summary is StandIn {
     claim (result is not none) == (old snapshot).is_plausible()
     claim if result is some(summary) {
       (old snapshot).has_model_and_counts_of(summary)
-        and identical(summary.table.cells, (old snapshot).cells)
+        and summary.table.holds((old snapshot).cells, (old snapshot).carries)
     }
 
     // A NaN or an infinity would spoil every summary that this one is merged into.
     claim if result is not none {
-      every cell in (old snapshot).cells { cell.is_finite() }
+      every number in (old snapshot).cells + (old snapshot).carries { number.is_finite() }
     }
 
-    Snapshot { predictors, has_intercept, accepted_rows, rejected_rows, cells } = take snapshot
+    Snapshot { predictors, has_intercept, accepted_rows, rejected_rows, cells, carries } =
+      take snapshot
     check_distinct(predictors) catch _ { return none }
     if accepted_rows < 0 or rejected_rows < 0 { return none }
     if accepted_rows.checked_add(rejected_rows) is none { return none }
 
     size = column_count(predictors, has_intercept)
-    table = try Triangle.restore(size, cells, accepted_rows, max_weighted_value)
+    table = try Triangle.restore(size, cells, carries, accepted_rows, max_weighted_value)
     Summary { predictors, has_intercept, accepted_rows, rejected_rows, table }
   }
 }

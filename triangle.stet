@@ -78,27 +78,59 @@ pub spec fn are_plausible_cells(size: Int, cells: [F64], rows: Int, max_value: F
     and range_list(0, size).count(row => is_started(packed_row(size, cells, row))) <= rows
 }
 
+// Either there are no carries, or each is no more than its cell's last digit.
+pub spec fn are_plausible_carries(cells: [F64], carries: [F64]) -> Bool {
+  carries.is_empty()
+    or (carries.size == cells.size and every at, carry in carries {
+      carry.is_finite() and carry.abs() <= F64.epsilon() * cells[at].abs()
+    })
+}
+
+pub spec fn Triangle.holds(self, cells: [F64], carries: [F64]) -> Bool {
+  identical(@cells, cells)
+    and if carries.is_empty() {
+      every carry in @carries { carry == 0.0 }
+    } else {
+      identical(@carries, carries)
+    }
+}
+
 spec fn is_started(row: [F64]) -> Bool { row.size > 0 and row[0] > 0.0 }
 
 spec fn is_unused(row: [F64]) -> Bool {
   every cell in row { cell == 0.0 }
 }
 
-// Returns none unless folding could have made these cells from `rows` rows, with no value larger
-// than `max_value`.
-pub fn Triangle.restore(size: Size, take cells: List<F64>, rows: Int, max_value: F64) -> Triangle? {
-  claim (result is not none) == are_plausible_cells(size, old cells, rows, max_value)
-  claim if result is some(triangle) {
-    triangle.size == size and identical(triangle.cells, old cells)
-  }
+// Returns none if the cells and carries plainly didn't come from `rows` rows, with no value larger
+// than `max_value`. If no carries are given, they're all 0.
+pub fn Triangle.restore(
+  size: Size,
+  take cells: List<F64>,
+  carries: [F64],
+  rows: Int,
+  max_value: F64,
+) -> Triangle? {
+  claim (result is not none)
+    == (are_plausible_cells(size, old cells, rows, max_value)
+      and are_plausible_carries(old cells, carries))
+  claim if result is some(triangle) { triangle.size == size and triangle.holds(old cells, carries) }
 
   // No cell is longer than its column. The 2 leaves room for rounding.
   max_cell = 2.0 * max_value * F64(rows).sqrt()
   if cells.size != cell_count(size) { return none }
   if not cells.all(cell => cell.is_finite() and cell.abs() <= max_cell) { return none }
+  if not carries.is_empty() and carries.size != cells.size { return none }
+  for at, carry in carries {
+    if not (carry.is_finite() and carry.abs() <= F64.epsilon() * cells[at].abs()) { return none }
+  }
 
   // Each folded row starts at most one row of the table, and gives it a positive diagonal.
-  triangle = Triangle { size, carries: List.filled(cells.size, 0.0), cells }
+  triangle = Triangle {
+    size,
+    carries: if carries.is_empty() { List.filled(cells.size, 0.0) } else { copy carries },
+    cells,
+  }
+
   var started = 0
   for at in 0..size {
     invariant started

@@ -1,4 +1,5 @@
 import bytes
+import codec
 import json
 import rowfit { Summary }
 import ./helpers {
@@ -54,8 +55,19 @@ test "a summary of the largest values reads back, however many rows it has" {
     and received.fit() == sent.fit()
 }
 
-const written =
+const without_carries =
   `{"predictors":["a"],"has_intercept":false,"accepted_rows":2,"rejected_rows":1,"cells":[2,6,1]}`
+
+const written = without_carries.replace("]}", `],"carries":[1e-16,0,0]}`)
+
+test "a summary that was written without carries is read" {
+  hex = "85f812e12eab44cc79fc89f10300000000000000400000000000001840000000000000f03f614161010002"
+  saved = codec.from_hex(hex) else panic("it isn't hex")
+  from_bytes = bytes.try_decode<Summary>(saved) else panic("it wasn't read")
+  for summary in [from_bytes, json.decode<Summary>(without_carries)] {
+    expect json.encode(summary) == written.replace("1e-16", "0")
+  }
+}
 
 test "a summary that was read can take more rows" {
   var summary = json.decode<Summary>(written)
@@ -72,6 +84,9 @@ test "a summary that no rows could have made is refused" {
     ("[2,6,1]", "[2,3e290,1]"),
     ("[2,6,1]", "[-2,6,1]"),
     ("[2,6,1]", "[0,6,1]"),
+    ("[1e-16,0,0]", "[1e-16,0]"),
+    ("[1e-16,0,0]", `[0,"NaN",0]`),
+    ("[1e-16,0,0]", "[-5e-16,0,0]"),
     (`"accepted_rows":2`, `"accepted_rows":1`),
     (`"accepted_rows":2`, `"accepted_rows":-2`),
     (`"accepted_rows":2`, `"accepted_rows":9223372036854775807`),
