@@ -77,6 +77,27 @@ test "a predictor is redundant just below the allowance for rounding, and real j
   expect summary.fit(tolerance: 0.0).redundant() == expected
 }
 
+test "a real predictor is still fitted after a billion rows" {
+  var rng = random.new(1)
+  names: List<Text> = ["start", "end", "run_time"]
+
+  // The run time is timed by a clock of its own, and the response follows the clocks' difference.
+  rows = rows_of(List.filled_by(256, _ => {
+    start = 1.8e9 + F64(rng.below(30_000_000))
+    span = F64(rng.below(100))
+    difference = 0.05 * rng.normal()
+    [start, start + span, span + difference, 5.0 * difference + 0.1 * rng.normal()]
+  }))
+
+  fit = doubled(summary_of(names, rows), 22).fit()
+  expect fit.redundant().is_empty()
+  expect agrees(
+    coefficient(fit, "run_time"),
+    coefficient(exact_fit(names, rows, [0, 1, 2]), "run_time"),
+    4,
+  )
+}
+
 test "a duration that is timed by a clock of its own is a real predictor" (seed: u16) {
   var rng = random.new(seed)
   names: List<Text> = ["start", "end", "duration"]
