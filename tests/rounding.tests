@@ -98,6 +98,29 @@ test "a real predictor is still fitted after a billion rows" {
   )
 }
 
+type Doublings = Int where 0 <= it <= 55
+type Digits = Int where 3 <= it <= 12
+
+// The run time and the response each have a part of their own, which is `digits` digits below the
+// times. A float holds that part to the rest of its digits, and so should a summary of any length.
+test "repeating the rows hides no real variation" (
+  seed: u16,
+  digits: Digits,
+  doublings: Doublings,
+) {
+  var rng = random.new(seed)
+  names: List<Text> = ["start", "end", "run_time"]
+  small = F64(10).powi(-digits)
+  rows = rows_of(List.filled_by(32, _ => {
+    (start, span, difference) = (1.0 + rng.float(), 0.01 * rng.float(), small * rng.normal())
+    [start, start + span, span + difference, 1.0 + difference + small * rng.normal()]
+  }))
+
+  fit = doubled(summary_of(names, rows), doublings).fit(tolerance: 0.0)
+  exact = exact_fit(names, rows, [0, 1, 2], repeats: 1 << doublings)
+  expect_same_fit(fit, exact, digits: 14 - digits, floor: 1.0)
+}
+
 test "a duration that is timed by a clock of its own is a real predictor" (seed: u16) {
   var rng = random.new(seed)
   names: List<Text> = ["start", "end", "duration"]
