@@ -24,7 +24,7 @@ SPEC.md leaves these open. Each has the answer that the package gives today.
 - A row of weight 0 that has a missing or infinite value is rejected.
 - R squared is about the weighted mean, or about 0 if there's no intercept. It's none if the response doesn't vary.
 - A fit fails with `out_of_range` if a coefficient or a standard error is too large for a float. A residual sum of squares that is too large is infinite.
-- A tolerance is at least 0 and less than 1. Rounding error is allowed for as well, at about 1e-15 times the root of the row count, of the lengths of the columns involved. R squared is none if the response varies by no more than that share of its own length.
+- A tolerance is at least 0 and less than 1. Rounding error is allowed for as well, at about 1e-15 times the root of the row count, of the lengths of the columns involved. That stops growing at 4,096 rows, where it's 6e-14. R squared is none if the response varies by no more than that share of its own length.
 - A value times the root of its weight loses digits below about 1e-308, and counts as 0 below about 1e-324. Its row is still accepted.
 - Batches and merges can change a fit's last digits, since rows are then rounded in another order.
 - Merging the same shard twice counts its rows twice.

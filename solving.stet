@@ -68,8 +68,15 @@ fn System.is_explained(self, column: Int, tolerance: F64) -> Bool {
   @table.at(column, column) <= max(tolerance * length, @rounding() * parts)
 }
 
-// How much of a column's length may be rounding error. It builds up like a random walk.
-fn System.rounding(self) -> F64 { 4.0 * F64.epsilon() * (F64(@rows) + F64(@table.size)).sqrt() }
+// The allowance for rounding stops growing here, or a long stream would hide real predictors. The
+// carries keep the error to a few epsilons at any length. The rest of the room is for summaries
+// that were made without them, which are commonly off by up to 100.
+const max_rounding_rows = 4096
+
+// How much of a column's length may be rounding error.
+fn System.rounding(self) -> F64 {
+  4.0 * F64.epsilon() * F64(min(@rows, max_rounding_rows) + @table.size).sqrt()
+}
 
 fn System.response(self) -> Int { @table.size - 1 }
 
