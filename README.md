@@ -54,10 +54,10 @@ A `Fit` has an `intercept`, a list of `terms`, `degrees_of_freedom`, `residual_s
 
 - **Weights** are precisions: one over a row's variance, in any unit. A heavy row is still one row, and a sound row of weight 0 changes nothing.
 - **A row is rejected** if it has a missing value (`rowfit.missing`, or any NaN), an infinite one or a negative weight. So is one where a value times the root of the weight is over 1e290 in size, since the table could overflow.
-- **A predictor is redundant** if the part that the intercept and earlier predictors don't explain is at most `tolerance` of its length, or is no more than rounding error. Length is measured from zero, so subtract a base from a predictor that varies by less than a billionth of its size, or lower the tolerance.
+- **A predictor is redundant** if the part that the intercept and earlier predictors don't explain is at most `tolerance` of its length, or is small enough to be rounding error. Length is weighted and measured from zero. So subtract a base from a predictor that varies by less than a billionth of its size, or lower the tolerance. Lower it too if one row outweighs all the others 1e18 times or so.
 - **Standard errors** are none until there are more accepted rows than fitted coefficients. The intercept counts as one, and a redundant predictor doesn't.
 
-With a dozen predictors, a billion rows took 100 seconds in batches on one core, and 450 one at a time. The demo took 40 seconds for them on four cores, in 14 MB. For p predictors, memory and the time for a row grow as p², and the time for a fit as p³.
+With a dozen predictors, a billion rows took 140 seconds in batches on one core, and 530 one at a time. The demo took 40 seconds for them on four cores, in 10 MB. For p predictors, memory and the time for a row grow as p², and the time for a fit as p³.
 
 ## What's proved
 These hold for every call that returns.
@@ -70,16 +70,17 @@ These hold for every call that returns.
 - A fit has one term for each chosen predictor, in order. `redundant()` names exactly those that have no coefficient. `estimate(name)` gives the estimate of a term with that name, and fails only if there's none.
 - The degrees of freedom are the accepted rows less the fitted coefficients. They're never negative, because a fit stops keeping predictors once it has a coefficient for each row.
 - Every coefficient in a fit has a standard error if there are more accepted rows than fitted coefficients, and otherwise none has.
-- A summary is written with its own predictors, intercept and counts, and one that is read has those and the cells that it was given. It's refused exactly if a name is repeated, a count is negative or too large, or the table has the wrong shape, a cell that is too large or not finite, or more rows in use than were accepted. This proof stops at the `Snapshot`, so its bytes and JSON are only tested.
+- A summary is written with its own predictors, intercept, counts and table, and one that is read has those that it was given. It's refused exactly if a name is repeated, a count is negative or too large, or the table has the wrong shape, a number that is too large or not finite, or more rows in use than were accepted. This proof stops at the `Snapshot`, so its bytes and JSON are only tested.
 - The size of the table depends only on the number of predictors and on whether there's an intercept.
 
 ## What's only tested
 None of the arithmetic is proved: what an accepted row or a merge does to the table, the values in a fit, and which predictors are found redundant.
 - Fits of generated rows, in any subset and from merged shards, are compared with least squares in exact fractions. So are summaries that were merged up to 2^58 rows. Longley's data gives NIST's certified values to 10 digits, and models of up to 130 predictors give the fit that is worked out by hand.
-- The default tolerance and the allowance for rounding are tried from just above and just below, the second both for predictors and for R squared. That real rounding error stays within the allowance is tried on long runs of one weight.
+- The default tolerance and the allowance for rounding are tried from just above and just below, the second both for predictors and for R squared. With a tolerance of 0, variation of a trillionth is still found after the rows have been repeated up to 2^55 times.
+- That real rounding error stays within the allowance is tried on long runs of one weight, and on light rows among some up to 1e14 times as heavy. Those are added one by one, in a batch and as shards, and with the summary saved and read back after each.
 - Generated floats of any size give no NaN, no negative standard error and no R squared outside 0 to 1.
 - Batches of up to 100,000 rows are compared with adding their rows one by one. Bad rows among good ones don't change a fit's last bit.
-- A summary that was written is accepted when it's read, and has the same fit. There is no checksum, so a number that was changed to another plausible one isn't noticed.
+- A summary that was written is accepted when it's read, and has the same fit, also after more rows. There is no checksum, so a number that was changed to another plausible one isn't noticed.
 - Over a long stream, the coefficients, standard errors, residuals and R squared don't drift, and a redundant predictor is still found. test/long_stream.stet tries millions of rows, and slow/billion_rows.stet a billion.
 
 Indexes and integer overflow are checked at run time where they aren't proved.
