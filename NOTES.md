@@ -1,13 +1,7 @@
 # Notes
 
 ## Open questions
-SPEC.md leaves these open. Each has the answer that the package gives today.
-- **What is a weight?** A precision: a row of weight 2 has half the variance, and is still one row. It doesn't stand for two rows, which would give smaller standard errors.
-- **What about a weight of zero or less?** A negative weight is rejected and counted. A sound row of weight 0 changes nothing at all, so it can't bring standard errors out early.
-- **Which predictors are "earlier"?** The intercept, and then those that come before in the list that is being fitted.
-- **What is the tolerance measured against?** The predictor's own weighted length, about zero and not about its mean. So its unit doesn't matter, but a large offset does: at the default, a Unix time is redundant until the rows span about 6 seconds. So does a very heavy row: one of weight 1e20 among a few of weight 1 makes every predictor redundant. Measuring about the mean would keep both, but would also keep a predictor that is constant but for noise in its last digits.
-- **Should reading refuse a summary that counts rows, but has nothing in the intercept's column?** No rows could have made one, but it's read today, and merging it adds to the row count alone, which makes the standard errors too small. Any other damage to the count does that too, and only a checksum would notice. Refusing it would narrow the saved format, which takes `stet accept` with `Summary:lost`, or a new version.
-- **Should a row be rejected if a weighted value is too small for a float?** It's accepted today. A value times the root of its weight loses digits below about 1e-308, and counts as 0 below about 1e-324, so responses near 1e-200 with weights of 1e-260 give coefficients of 0 ± 0. Rejecting would also turn away harmless rows, such as those whose weight has decayed to almost nothing.
+None.
 
 ## Rules that must always hold
 1. The coefficients, standard errors and fit of any subset are those of weighted least squares on the accepted rows, even where summing squares would have lost them.
@@ -18,15 +12,23 @@ SPEC.md leaves these open. Each has the answer that the package gives today.
 6. A summary doesn't grow with its rows.
 7. A call that fails leaves the summary as it was.
 8. Rounding error doesn't build up with the rows, whatever their weights, and however often a summary is merged, or saved and read back.
+9. With an intercept, adding a constant to a predictor doesn't change which predictors are named redundant, unless the constant is so large that rounding hides what was unexplained.
+10. A predictor that the intercept and earlier ones explain exactly is named redundant at any tolerance, with any offset, and after any number of rows and merges.
 
 ## Other rules
+- With an intercept, a predictor is redundant if the part that the intercept and the earlier kept predictors don't explain is at most the tolerance times its spread: the root of the sum of weight × (value − weighted mean)², over the accepted rows. Without one, its length is measured about zero. A part that is small enough to be rounding error is redundant at any tolerance.
+- "Earlier" means the intercept, and then the order of the list being fitted.
+- A weight is a precision: a row of weight 2 has half the variance, and a heavy row is still one row.
+- A negative weight is rejected and counted. A sound row of weight 0 changes nothing.
+- A row whose weighted values are too small for a float is accepted.
+- Reading refuses only the damage that README.md lists, and there is no checksum. So a damaged count can be read, even one that counts rows in an empty table.
 - With no accepted rows, a fit has no intercept and names every predictor as redundant.
 - A row of the wrong size is the caller's mistake: the call fails, and it isn't counted as rejected.
 - A missing value rejects its row for every subset, even one that doesn't use that predictor.
 - A row of weight 0 that has a missing or infinite value is rejected.
 - R squared is about the weighted mean, or about 0 if there's no intercept. It's none if the response doesn't vary.
 - A fit fails with `out_of_range` if a coefficient or a standard error is too large for a float. A residual sum of squares that is too large is infinite.
-- A tolerance is at least 0 and less than 1. Rounding error is allowed for as well, at about 1e-15 times the root of the row count, of the lengths of the columns involved. That stops growing at 4,096 rows, where it's 6e-14. R squared is none if the response varies by no more than that share of its own length.
+- A tolerance is at least 0 and less than 1. Rounding error is allowed for as well, at about 1e-15 times the root of the row count, of the lengths about zero of the columns involved. That stops growing at 4,096 rows, where it's 6e-14. R squared is none if the response varies by no more than that share of its own length.
 - Batches and merges can change a fit's last digits, since rows are then rounded in another order.
-- Merging the same shard twice counts its rows twice.
+- A shard that is merged twice counts twice.
 - A written summary has `carries`: what was rounded off each cell. One without them is read too. A build that doesn't know them skips them in JSON, but refuses them in bytes.
