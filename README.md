@@ -54,7 +54,8 @@ A `Fit` has an `intercept`, a list of `terms`, `degrees_of_freedom`, `residual_s
 
 - **Weights** are precisions: one over a row's variance, in any unit. A heavy row is still one row, and a sound row of weight 0 changes nothing.
 - **A row is rejected** if it has a missing value (`rowfit.missing`, or any NaN), an infinite one or a negative weight. So is one where a value times the root of the weight is over 1e290 in size, since the table could overflow.
-- **A predictor is redundant** if the part that the intercept and earlier predictors don't explain is at most `tolerance` of its length, or is small enough to be rounding error. Length is weighted and measured from zero. So subtract a base from a predictor that varies by less than a billionth of its size, or lower the tolerance. Lower it too if one row outweighs all the others 1e18 times or so.
+- **A predictor is redundant** if the part that the intercept and the earlier kept predictors don't explain is at most `tolerance` times its spread. That's the root of the sum of weight × (value − weighted mean)², so it doesn't matter where a scale has its zero. Without an intercept, its length is measured about zero instead. "Earlier" goes by the order of the list being fitted.
+- **Rounding hides** an unexplained part that is tiny beside the values themselves, and such a predictor is redundant at any tolerance. The allowance is about 1e-15 times the root of the row count, and 6e-14 from 4,096 rows on. It's a share of the weighted lengths about zero of the predictor and of the terms that explain it, the intercept among them. So in a long stream, a predictor is hidden if it varies by less than about 1e-13 of its size, which is 0.2 ms for a Unix time. So is a small one that differs that little from a difference of large ones. And one row can hide every predictor, if it outweighs all the others 1e26 times or so, or less where there's an offset.
 - **Standard errors** are none until there are more accepted rows than fitted coefficients. The intercept counts as one, and a redundant predictor doesn't.
 
 With a dozen predictors, a billion rows took 140 seconds in batches on one core, and 530 one at a time. The demo took 40 seconds for them on four cores, in 10 MB. For p predictors, memory and the time for a row grow as p², and the time for a fit as p³.

@@ -20,8 +20,9 @@ pub type Flaw = screening.Flaw
 // Stands for a value that a row doesn't have. Any NaN does.
 pub const missing: F64 = F64.nan()
 
-// A predictor is redundant if the part that earlier ones don't explain is at most this fraction of
-// its length. With 0, only rounding error is allowed for.
+// A predictor is redundant if the part that the intercept and the earlier kept ones don't explain
+// is at most this fraction of its weighted length about its mean, or about zero if there's no
+// intercept. With 0, only rounding error is allowed for.
 pub type Tolerance = F64 where 0.0 <= it < 1.0
 
 pub const default_tolerance: Tolerance = 1e-9
@@ -456,12 +457,12 @@ pub fn Summary.fit_subset(self, chosen: [Text], tolerance: Tolerance = default_t
     degrees_of_freedom: system.degrees_of_freedom(),
     residual_sum_of_squares: system.residual_sum_of_squares(),
     residual_standard_error: system.residual_standard_error(),
-    r_squared: system.r_squared(baseline: first),
+    r_squared: system.r_squared(),
   }
 }
 
 fn Summary.system_for(self, chosen: [Text], tolerance: Tolerance) -> System fails Problem {
-  System(@table, @columns_of(chosen), @accepted_rows, tolerance)
+  System(@table, @columns_of(chosen), @has_intercept, @accepted_rows, tolerance)
 }
 
 // Returns the table's column for the intercept, if there is one, and then for each chosen

@@ -16,6 +16,9 @@ pub type System {
   scales: List<Scale>,
   rows: Int,
 
+  // If so, it's the first column.
+  has_intercept: Bool,
+
   // For each column but the response, whether it was kept.
   pub readonly is_fitted: List<Bool>,
 }
@@ -25,7 +28,13 @@ data Scale { length: F64, exponent: Int }
 
 // Takes the given columns of a table that stands for `rows` rows, and leaves out each one that
 // those before it explain.
-pub fn System.new(source: Triangle, columns: [Int], rows: Int, tolerance: F64) -> System {
+pub fn System.new(
+  source: Triangle,
+  columns: [Int],
+  has_intercept: Bool,
+  rows: Int,
+  tolerance: F64,
+) -> System {
   require rows >= 0
   claim result.rows == rows and result.is_fitted.size == columns.size
   claim result.degrees_of_freedom() >= 0
@@ -43,7 +52,7 @@ pub fn System.new(source: Triangle, columns: [Int], rows: Int, tolerance: F64) -
     }))
   }
 
-  var system = System { table, scales, rows, is_fitted: [] }
+  var system = System { table, scales, rows, has_intercept, is_fitted: [] }
   for column in 0..columns.size {
     // With n rows, any n fitted columns explain all the others, whatever the rounding.
     is_explained = system.degrees_of_freedom() == 0 or system.is_explained(column, tolerance)
@@ -54,18 +63,24 @@ pub fn System.new(source: Triangle, columns: [Int], rows: Int, tolerance: F64) -
   system
 }
 
+// Returns a column's length about its mean, or about zero if there's no intercept. The intercept's
+// row holds all that the mean adds to a column, so the rows below it hold the rest.
+fn System.spread(self, column: Int) -> F64 {
+  @table.column_length(column, from_row: Int(@has_intercept))
+}
+
 // A column's diagonal cell is the length of the part that the earlier columns don't explain.
 //
 // The tolerance alone would miss a small difference of large columns, such as a duration beside its
-// start and end times. What's left of that is the rounding error of the large ones.
+// start and end times. What's left of that is the rounding error of the large ones. That goes by
+// their lengths about zero, since an offset is rounded along with the rest of a value.
 fn System.is_explained(self, column: Int, tolerance: F64) -> Bool {
-  length = @scales[column].length
-  var parts = length
+  var parts = @scales[column].length
   for earlier, multiple in @table.regress(column) {
     parts += multiple.abs() * @scales[earlier].length
   }
 
-  @table.at(column, column) <= max(tolerance * length, @rounding() * parts)
+  @table.at(column, column) <= max(tolerance * @spread(column), @rounding() * parts)
 }
 
 // The allowance for rounding stops growing here, or a long stream would hide real predictors. The
@@ -141,10 +156,10 @@ pub fn System.residual_standard_error(self) -> F64? {
   @scaled_deviation().map(deviation => deviation.ldexp(@scales[@response()].exponent))
 }
 
-// Of what the first `baseline` columns leave of the response's sum of squares, returns the share
-// that the others explain. That's none if they leave only rounding error.
-pub fn System.r_squared(self, baseline: Int) -> F64? {
-  total = @table.column_length(@response(), from_row: baseline)
+// Returns the share of the response's squared spread that the predictors explain. That's none if
+// the spread is only rounding error.
+pub fn System.r_squared(self) -> F64? {
+  total = @spread(@response())
   if total <= @rounding() * @scales[@response()].length { return none }
   1.0 - (@scaled_residual() / total).powi(2)
 }
