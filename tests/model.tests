@@ -38,6 +38,8 @@ fn Fraction.over(self, other: Fraction) -> Fraction {
   Fraction(@top.mul(other.bottom), @bottom.mul(other.top))
 }
 
+fn Fraction.is_at_most(self, other: Fraction) -> Bool { not other.minus(self).top.negative }
+
 fn Fraction.float(self) -> F64 { @top.divide_to_float(@bottom) else panic("too large") }
 
 // The weighted sums of products of each pair of columns. The response is the last.
@@ -77,14 +79,31 @@ fn sweep(edit sums: List<List<Fraction>>, column: Int) {
   sums[column] = pivot_row
 }
 
-// Fits the predictors at the chosen positions. Only one that is explained exactly is redundant.
-// Each row is taken to have come `repeats` times.
+// The sum of weight × (value − weighted mean)², for the predictor at a position.
+fn squared_spread(rows: [Row], at: Int) -> Fraction {
+  var weights = exactly(0.0), sum = exactly(0.0), squares = exactly(0.0)
+  for row in rows {
+    weights = weights.plus(exactly(row.weight))
+    sum = sum.plus(exactly(row.weight).times(exactly(row.values[at])))
+  }
+
+  for row in rows {
+    deviation = exactly(row.values[at]).minus(sum.over(weights))
+    squares = squares.plus(exactly(row.weight).times(deviation).times(deviation))
+  }
+
+  squares
+}
+
+// Fits the predictors at the chosen positions. Nothing is rounded, so with no tolerance, only one
+// that is explained exactly is redundant. Each row is taken to have come `repeats` times.
 pub fn exact_fit(
   names: [Text],
   all_rows: [Row],
   chosen: [Int],
   has_intercept: Bool = true,
   repeats: Size = 1,
+  tolerance: F64 = 0.0,
 ) -> Fit {
   rows = all_rows.filter(row => {
     row.weight > 0.0 and (row.values + [row.response, row.weight]).all(value => value.is_finite())
@@ -93,8 +112,17 @@ pub fn exact_fit(
   var sums = products(rows, chosen, has_intercept, repeats), fitted = List<Int>()
   last = sums.size - 1
   var total = sums[last][last]
+
+  // The squared lengths that the tolerance is a fraction of. It doesn't apply to the intercept.
+  measures = List.filled_by(last, column => {
+    if not has_intercept { return copy sums[column][column] }
+    if column == 0 { return exactly(0.0) }
+    squared_spread(rows, chosen[column - 1]).times(exactly(F64(repeats)))
+  })
+
   for column in 0..last {
-    if sums[column][column].top.is_zero() { continue }
+    limit = exactly(tolerance).times(exactly(tolerance)).times(measures[column])
+    if sums[column][column].is_at_most(limit) { continue }
     sweep(edit sums, column)
     fitted.push(column)
     if has_intercept and column == 0 { total = sums[last][last] }

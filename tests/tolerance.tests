@@ -3,7 +3,11 @@
 import bytes
 import json
 import rowfit { Summary }
-import ./helpers { Row, coefficient, doubled, intercept, rows_of, standard_error, summary_of }
+import ./helpers {
+  Row, Samples, coefficient, doubled, expect_same_fit, intercept, rows_of, sample_names,
+  standard_error, summary_of,
+}
+import ./model { exact_fit }
 
 const responses = [10.0, 12.0, 15.0, 16.0, 19.0]
 
@@ -110,4 +114,70 @@ test "a predictor that was rounded when it was shifted is redundant" {
   tolerance = each(rowfit.default_tolerance, 0.0)
   expect summary.fit(tolerance).redundant() == ["shifted"]
   expect summary.fit_subset(["shifted", "x"], tolerance).redundant() == ["x"]
+}
+
+// No share that small whole numbers leave unexplained comes within rounding of one of these.
+const tolerances = [0.0, 1e-9, 0.1234567, 0.4567891, 0.7891234, 0.9876543]
+
+type Position = Int where 0 <= it < 4
+
+test "any subset of merged shards has the exact fit, at any tolerance" (
+  earlier: Samples,
+  later: Samples,
+  picks: List<Position>,
+  has_intercept: Bool,
+) {
+  (first, second) = (earlier.map(sample => sample.row()), later.map(sample => sample.row()))
+  var summary = summary_of(sample_names, first, has_intercept)
+  summary.merge(summary_of(sample_names, second, has_intercept))
+
+  chosen = Set.of(picks.map(pick => Int(pick))).keys()
+  tolerance = each(tolerances)
+  fit = summary.fit_subset(chosen.map(at => sample_names[at]), tolerance)
+  exact = exact_fit(sample_names, first + second, chosen, has_intercept, tolerance: tolerance)
+  expect_same_fit(fit, exact, digits: 10, floor: 1.0)
+}
+
+// These are small enough beside the samples' variation that rounding hides nothing.
+type Offset = Int where -10_000_000 <= it <= 10_000_000
+
+test "adding constants to the predictors doesn't change which are redundant" (
+  samples: Samples,
+  offsets: [Offset; 4],
+) {
+  rows = samples.map(sample => sample.row())
+  shifted = rows.map(row => Row {
+    ..row,
+    values: List.filled_by(4, at => row.values[at] + F64(offsets[at])),
+  })
+
+  tolerance = each(tolerances)
+  expect summary_of(sample_names, shifted).fit(tolerance).redundant()
+    == summary_of(sample_names, rows).fit(tolerance).redundant()
+}
+
+test "an offset changes nothing until rounding hides what was unexplained" {
+  // The allowance is about 1e-15 * root 4, of b's length and of its mean's, each twice the mean.
+  (mean, is_hidden) = each((1e9, false), (-1e12, false), (4e14, false), (1e15, true))
+  expected: List<Text> = if is_hidden { ["b"] } else { [] }
+  summary = summary_of(["a", "b"], rows_about(mean))
+  expect summary.fit(tolerance: each(0.0, 1e-9, 0.55)).redundant() == expected
+  expect summary.fit(tolerance: 0.65).redundant() == ["b"]
+}
+
+test "the largest tolerance keeps the intercept, and the first predictor that varies" (
+  samples: Samples,
+) {
+  summary = summary_of(sample_names, samples.map(sample => sample.row()))
+  expect summary.fit_subset(["a"], F64(1).nextafter(0.0)) == summary.fit_subset(["a"], 0.0)
+}
+
+test "a summary that was saved before this rule is fitted by it" {
+  saved = """
+    \{"predictors":["a","b"],"has_intercept":true,"accepted_rows":4,"rejected_rows":0,
+    "cells":[2,2.220446049250313e-16,2000,7.000000000000001,2,7.999999999999848,4,
+    5.999999999999834,1.9999999999999911,1.0000000000000182],
+    "carries":[5.551115123125783e-17,0,0,0,-5.551115123125783e-17,0,0,-2.220446049250313e-16,0,0]}
+    """
+  expect_six_tenths_unexplained(json.decode<Summary>(saved))
 }
