@@ -3,7 +3,7 @@
 import bytes
 import random
 import rowfit { Summary }
-import ./helpers { Row, add_as_batch, agrees, intercept }
+import ./helpers { Row, add_as_batch, agrees, doubled, intercept }
 
 type Way = one_by_one | in_one_batch | as_shards | into_each_shard | saved_after_each
 
@@ -61,4 +61,40 @@ test "what doesn't vary in the rows doesn't vary in their summary" (seed: u16) {
   fit = summary.fit(tolerance: 0.0)
   expect fit.redundant() == ["elapsed", "constant"]
   expect fit.r_squared is none
+}
+
+type Count = Int where 1 <= it <= 200
+type Doublings = Int where 0 <= it <= 54
+type Bits = Int where 0 <= it <= 52
+
+// The offsets are whole numbers of up to 52 bits, so nothing is rounded before it's added.
+fn explained_rows(edit rng: random.Rng, count: Count, bits: Bits) -> List<Row> {
+  offsets = List.filled_by(3, _ => F64(rng.between(-(1 << bits), 1 << bits)))
+  List.filled_by(count, _ => {
+    elapsed = F64(rng.below(86_400))
+    Row {
+      values: [offsets[0] + elapsed, offsets[1] - 3.0 * elapsed, offsets[2]],
+      response: rng.float(),
+      weight: F64(10).pow(6.0 * rng.float()),
+    }
+  })
+}
+
+// A spread that is all rounding error gets no help from the tolerance.
+test "a predictor that is explained exactly is redundant, with any offset" (
+  seed: u16,
+  count: Count,
+  bits: Bits,
+  doublings: Doublings,
+  way: Way,
+) {
+  var rng = random.new(seed)
+  summary = doubled(summarize(explained_rows(edit rng, count, bits), way), doublings)
+  for tolerance in [0.0, rowfit.default_tolerance, 0.99] {
+    redundant = summary.fit(tolerance).redundant()
+    expect redundant.has("constant")
+
+    // A large offset can hide the time, which is then no longer there to explain anything.
+    expect redundant.has("elapsed") or (bits > 24 and redundant.has("time"))
+  }
 }
