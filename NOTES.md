@@ -29,6 +29,7 @@ None.
 - R squared is about the weighted mean, or about 0 if there's no intercept. It's none if the response doesn't vary.
 - A fit fails with `out_of_range` if a coefficient or a standard error is too large for a float. A residual sum of squares that is too large is infinite.
 - A tolerance is at least 0 and less than 1. Rounding error is allowed for as well, at about 1e-15 times the root of the row count, of the lengths about zero of the columns involved. That stops growing at 4,096 rows, where it's 6e-14. R squared is none if the response varies by no more than that share of its own length.
+- With an intercept, a predictor's length counts in that allowance as at least the row count times 2e-308, since smaller floats are rounded more coarsely. Rule 10 would fail for such values otherwise.
 - Batches and merges can change a fit's last digits, since rows are then rounded in another order.
 - A shard that is merged twice counts twice.
 - A written summary has `carries`: what was rounded off each cell. One without them is read too. A build that doesn't know them skips them in JSON, but refuses them in bytes.

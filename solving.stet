@@ -75,12 +75,22 @@ fn System.spread(self, column: Int) -> F64 {
 // start and end times. What's left of that is the rounding error of the large ones. That goes by
 // their lengths about zero, since an offset is rounded along with the rest of a value.
 fn System.is_explained(self, column: Int, tolerance: F64) -> Bool {
-  var parts = @scales[column].length
+  var parts = @rounded_length(column)
   for earlier, multiple in @table.regress(column) {
-    parts += multiple.abs() * @scales[earlier].length
+    parts += multiple.abs() * @rounded_length(earlier)
   }
 
   @table.at(column, column) <= max(tolerance * @spread(column), @rounding() * parts)
+}
+
+// Returns the length that a column's rounding error is a share of.
+//
+// A smaller value is rounded as coarsely as the smallest normal float, and no carry can hold what
+// each row loses. Measured about the mean, that error would pass for a constant's variation.
+fn System.rounded_length(self, column: Int) -> F64 {
+  scale = @scales[column]
+  if not @has_intercept { return scale.length }
+  max(scale.length, (F64(@rows) * F64.smallest_normal()).ldexp(-scale.exponent))
 }
 
 // The allowance for rounding stops growing here, or a long stream would hide real predictors. The

@@ -152,3 +152,34 @@ test "a meter reading with a large offset has the exact fit, with its R squared"
   rows = rows_of(List.filled_by(500, at => [F64(at % 10), offset + F64(at % 10 + at % 7)]))
   expect_same_fit(summary_of(["load"], rows).fit(), exact_fit(["load"], rows, [0]), digits)
 }
+
+test "a constant that is too small for a float's full digits is redundant" {
+  constant = each(1.3e-310, 1.3e-313, 1.3e-318, 5e-321, 5e-324)
+  rows = rows_of(List.filled_by(each(3, 100, 10_000), at => [constant, F64(at), F64(at % 7)]))
+  summary = summary_of(["constant", "x"], rows)
+  expect summary.fit().redundant() == ["constant"]
+  expect summary.fit(tolerance: 0.0).redundant() == ["constant"]
+}
+
+type Exponent = Int where -1074 <= it <= 900
+
+test "a predictor that is explained exactly is redundant, in any unit" (
+  seed: u16,
+  exponents: [Exponent; 2],
+) {
+  var rng = random.new(seed), summary = Summary(["a", "b", "constant"])
+  (first, second) = (F64(1).ldexp(exponents[0]), F64(1).ldexp(exponents[1]))
+  for at in 0..rng.between(2, 50) {
+    a = F64(1_000_000 * (at % 2) + rng.below(1000))
+    values = [a * first, (3.0 * a + 12_345.0) * second, 54_321.0 * second]
+    _ = summary.add(values, 0.0, weight: 0.1 + rng.float())
+  }
+
+  expect summary.fit(tolerance: 0.0).redundant() == ["b", "constant"]
+}
+
+test "variation that is too small for a float's full digits is still fitted" {
+  (unit, digits) = each((1e-310, 12), (1e-320, 2))
+  rows = rows_of([[0.0, 0.0], [unit, 2.0 * unit], [2.0 * unit, unit], [3.0 * unit, 3.0 * unit]])
+  expect agrees(coefficient(summary_of(["a"], rows).fit(), "a"), 0.8, digits)
+}
