@@ -1,7 +1,7 @@
 # Notes
 
 ## Open questions
-None.
+- **Should a summary that was written without `carries` get a larger allowance for rounding?** It gets the same as any other. One made with weights a billion times apart can hold more error than that, so a constant predictor in it gets a coefficient, against rule 10. The tolerance about zero used to cover this. Once such a summary is merged or saved again, nothing tells it from a new one, so a larger allowance would take a change to the saved form.
 
 ## Rules that must always hold
 1. The coefficients, standard errors and fit of any subset are those of weighted least squares on the accepted rows, even where summing squares would have lost them.

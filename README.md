@@ -54,9 +54,12 @@ A `Fit` has an `intercept`, a list of `terms`, `degrees_of_freedom`, `residual_s
 
 - **Weights** are precisions: one over a row's variance, in any unit. A heavy row is still one row, and a sound row of weight 0 changes nothing.
 - **A row is rejected** if it has a missing value (`rowfit.missing`, or any NaN), an infinite one or a negative weight. So is one where a value times the root of the weight is over 1e290 in size, since the table could overflow.
+- **The lower limit** on a value times the root of the weight is about 1e-308, and a row below it is still accepted. Such a value loses digits, and below about 1e-324 it counts as 0, with no warning. So responses near 1e-200 with weights of 1e-260 give coefficients of 0 ± 0, and a predictor that small is named redundant. Choose units that keep clear of both limits.
 - **A predictor is redundant** if the part that the intercept and the earlier kept predictors don't explain is at most `tolerance` times its spread. That's the root of the sum of weight × (value − weighted mean)², so it doesn't matter where a scale has its zero. Without an intercept, its length is measured about zero instead. "Earlier" goes by the order of the list being fitted.
-- **Rounding hides** an unexplained part that is tiny beside the values themselves, and such a predictor is redundant at any tolerance. The allowance is about 1e-15 times the root of the row count, and 6e-14 from 4,096 rows on. It's a share of the weighted lengths about zero of the predictor and of the terms that explain it, the intercept among them. So in a long stream, a predictor is hidden if it varies by less than about 1e-13 of its size, which is 0.2 ms for a Unix time. So is a small one that differs that little from a difference of large ones. And one row can hide every predictor, if it outweighs all the others 1e26 times or so, or less where there's an offset.
+- **Rounding hides** an unexplained part that is tiny beside the values themselves, and such a predictor is redundant at any tolerance. The allowance is about 1e-15 times the root of the row count, and 6e-14 from 4,096 rows on. It's a share of the weighted lengths about zero of the predictor and of the terms that explain it, the intercept among them. So in a long stream, a predictor is hidden if it varies by less than about 1e-13 of its size, which is 0.2 ms for a Unix time. So is a small one that differs that little from a difference of large ones. And one row hides every predictor if it outweighs all the others 1e26 to 1e30 times, or less where there's an offset.
 - **Standard errors** are none until there are more accepted rows than fitted coefficients. The intercept counts as one, and a redundant predictor doesn't.
+- **Guard a summary that you store or send,** with a checksum of your own. It has none, and reading refuses only the damage that is listed below. A damaged count can be read, and gives wrong standard errors. A shard that is merged twice counts twice.
+- **A summary that was written without `carries`,** by an early build, keeps that build's rounding error. If its weights were a billion times apart or so, that can exceed the allowance, and a constant predictor then gets a coefficient. Rebuild such a summary from its rows, or leave that predictor out with `fit_subset`.
 
 With a dozen predictors, a billion rows took 140 seconds in batches on one core, and 530 one at a time. The demo took 40 seconds for them on four cores, in 10 MB. For p predictors, memory and the time for a row grow as p², and the time for a fit as p³.
 
@@ -77,6 +80,7 @@ These hold for every call that returns.
 ## What's only tested
 None of the arithmetic is proved: what an accepted row or a merge does to the table, the values in a fit, and which predictors are found redundant.
 - Fits of generated rows, in any subset and from merged shards, are compared with least squares in exact fractions. So are summaries that were merged up to 2^58 rows. Longley's data gives NIST's certified values to 10 digits, and models of up to 130 predictors give the fit that is worked out by hand.
+- Which predictors are redundant is compared with the rule in exact fractions, at six tolerances, and is the same after offsets of up to ten million are added. One that is explained exactly is tried with offsets of up to 2^52, in units down to the smallest float, and after merges that repeat the rows up to 2^54 times.
 - The default tolerance and the allowance for rounding are tried from just above and just below, the second both for predictors and for R squared. With a tolerance of 0, variation of a trillionth is still found after the rows have been repeated up to 2^55 times.
 - That real rounding error stays within the allowance is tried on long runs of one weight, and on light rows among some up to 1e14 times as heavy. Those are added one by one, in a batch and as shards, and with the summary saved and read back after each.
 - Generated floats of any size give no NaN, no negative standard error and no R squared outside 0 to 1.

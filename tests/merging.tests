@@ -48,3 +48,11 @@ test "the largest values, in as many rows as can be counted, don't overflow" {
   expect summary.merge(one) fails :too_many_rows
   expect summary.add([1.0], 1.0) fails :too_many_rows
 }
+
+test "a shard that is merged twice counts twice" {
+  rows = rows_of([[0.0, 0.0], [1.0, 2.0], [2.0, 1.0]])
+  var merged = Summary(["a"])
+  for _ in 0..2 { merged.merge(summary_of(["a"], rows)) }
+  expect merged.accepted_rows == 6
+  expect_same_fit(merged.fit(), exact_fit(["a"], rows + rows, [0]), digits: 13)
+}

@@ -3,7 +3,8 @@ import codec
 import json
 import rowfit { Summary }
 import ./helpers {
-  Samples, add_as_batch, agrees, coefficient, doubled, rows_of, sample_names, summary_of,
+  Samples, add_as_batch, agrees, coefficient, doubled, rows_of, sample_names, standard_error,
+  summary_of,
 }
 
 test "a summary reads back with the same counts and the very same fit" (
@@ -95,6 +96,12 @@ test "a summary that no rows could have made is refused" {
   )
 
   expect json.try_decode<Summary>(written.replace(sound, damaged)) is none
+}
+
+test "a damaged count is read, and gives wrong standard errors" {
+  damaged = json.decode<Summary>(written.replace(`"accepted_rows":2`, `"accepted_rows":101`))
+  expect standard_error(json.decode<Summary>(written).fit(), "a") == 0.5
+  expect agrees(standard_error(damaged.fit(), "a"), 0.05, 14)
 }
 
 test "a summary that names a predictor twice is refused" {
