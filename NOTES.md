@@ -1,7 +1,7 @@
 # Notes
 
 ## Open questions
-- **Should a summary that was written without `carries` get a larger allowance for rounding?** It gets the same as any other. One made with weights a billion times apart can hold more error than that, so a constant predictor in it gets a coefficient, against rule 10. The tolerance about zero used to cover this. Once such a summary is merged or saved again, nothing tells it from a new one, so a larger allowance would take a change to the saved form.
+None.
 
 ## Rules that must always hold
 1. The coefficients, standard errors and fit of any subset are those of weighted least squares on the accepted rows, even where summing squares would have lost them.
@@ -13,7 +13,11 @@
 7. A call that fails leaves the summary as it was.
 8. Rounding error doesn't build up with the rows, whatever their weights, and however often a summary is merged, or saved and read back.
 9. With an intercept, adding a constant to a predictor doesn't change which predictors are named redundant, unless the constant is so large that rounding hides what was unexplained.
-10. A predictor that the intercept and earlier ones explain exactly is named redundant at any tolerance, with any offset, and after any number of rows and merges.
+10. A predictor that the intercept and earlier ones explain exactly is named redundant at any tolerance, with any offset, and after any number of rows and merges. The limit on this rule is a summary that was written without `carries`. It gets no larger allowance for rounding, so if its weights were a billion times apart, a constant predictor in it can get a coefficient.
+11. Predictions, savings and their standard errors are those of weighted least squares, with any offset, even where summing squares would have lost them.
+12. New rows that break an exact relation among a baseline's predictors by more than rounding always get the redundant one named. Rows that keep it never do, however far they lie from the baseline's.
+13. Any fit can serve as a baseline. Rows that its summary takes later don't change it, and asking it changes no summary.
+14. A prediction or a saving has standard errors and intervals exactly when its baseline's fit has standard errors.
 
 ## Other rules
 - With an intercept, a predictor is redundant if the part that the intercept and the earlier kept predictors don't explain is at most the tolerance times its spread: the root of the sum of weight × (value − weighted mean)², over the accepted rows. Without one, its length is measured about zero. A part that is small enough to be rounding error is redundant at any tolerance.
@@ -33,3 +37,7 @@
 - Batches and merges can change a fit's last digits, since rows are then rounded in another order.
 - A shard that is merged twice counts twice.
 - A written summary has `carries`: what was rounded off each cell. One without them is read too. A build that doesn't know them skips them in JSON, but refuses them in bytes.
+- An interval is two-sided, by Student's t with the baseline's degrees of freedom, and its multiplier is right to nine digits. Its level is from 0.5 to 0.999999.
+- A new reading's variance is the expected response's, plus the residual variance over the weight. A saving's is the expected total's, plus the residual variance times the period's total weight.
+- A redundant predictor has strayed if the root mean square of its weighted gaps in the new rows is more than ten times that in the baseline's. It's named, and the numbers are still given. A gap small enough to be rounding error doesn't count.
+- A period needs an intercept and all of the fit's predictors, and a row needs a finite value for each. That includes the redundant ones.
