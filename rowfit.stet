@@ -4,12 +4,16 @@
 
 pub module
 
+part baseline
+
 import bytes { Bytes }
 import json { Json }
 import ./rows { Batch, weigh }
 import ./screening { has_bad_value, is_flawed, is_usable, max_weighted_value, screen }
-import ./solving { System }
+import ./solving { Forecast, System }
+import ./student { max_level, min_level }
 import ./triangle { Triangle, are_plausible_carries, are_plausible_cells }
+import ./wide { Wide }
 
 // What became of a row: it was `accepted`, `rejected(flaw)`, or sound but `weightless`.
 pub type Outcome = screening.Outcome
@@ -440,7 +444,10 @@ pub fn Summary.fit_subset(self, chosen: [Text], tolerance: Tolerance = default_t
   claim if succeeds { result.gives_errors(@accepted_rows > result.fitted_count()) }
 
   check_distinct(chosen)
-  system = @system_for(chosen, tolerance)
+  @fit_of(@system_for(chosen, tolerance), chosen)
+}
+
+fn Summary.fit_of(self, system: System, chosen: [Text]) -> Fit fails Problem {
   estimates = system.estimates()
   if estimates.any(each => each is some(estimate) and not is_finite(estimate)) {
     fail :out_of_range

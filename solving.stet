@@ -1,6 +1,7 @@
 // Least squares on some of the columns of a triangular table.
 
 import ./triangle { Triangle }
+import ./wide { Wide }
 
 pub data Estimate {
   coefficient: F64,
@@ -14,10 +15,10 @@ pub data Estimate {
 pub type System {
   table: Triangle,
   scales: List<Scale>,
-  rows: Int,
+  pub readonly rows: Int,
 
   // If so, it's the first column.
-  has_intercept: Bool,
+  pub readonly has_intercept: Bool,
 
   // For each column but the response, whether it was kept.
   pub readonly is_fitted: List<Bool>,
@@ -166,10 +167,52 @@ pub fn System.residual_standard_error(self) -> F64? {
   @scaled_deviation().map(deviation => deviation.ldexp(@scales[@response()].exponent))
 }
 
+// The residual standard error, with all its digits however small it is.
+pub fn System.deviation(self) -> Wide? {
+  @scaled_deviation().map(deviation => Wide(deviation, @scales[@response()].exponent))
+}
+
 // Returns the share of the response's squared spread that the predictors explain. That's none if
 // the spread is only rounding error.
 pub fn System.r_squared(self) -> F64? {
   total = @spread(@response())
   if total <= @rounding() * @scales[@response()].length { return none }
   1.0 - (@scaled_residual() / total).powi(2)
+}
+
+// What the earlier kept columns give for a column, in a new row. The leverage is the variance of
+// that value, as a multiple of the residuals'.
+pub data Forecast { value: Wide, leverage: Wide }
+
+// Takes a value for each column but the response, and returns a forecast for each, with the
+// response's last.
+//
+// It finds the multiples of the table's rows that add up to the new row. An offset then cancels in
+// the first subtraction, where among the coefficients' variances it would have been squared.
+pub fn System.forecasts(self, values: [F64]) -> List<Forecast> {
+  require values.size == @is_fitted.size
+
+  var forecasts = List<Forecast>(), multiples = List<Wide>(), leverage = Wide(0.0)
+  for column in 0..=values.size {
+    var given = Wide(0.0)
+    for row, multiple in multiples { given = given.plus(multiple.times(@cell(row, column))) }
+    forecasts.push(Forecast { value: given, leverage })
+
+    is_kept = column < values.size and @is_fitted[column]
+    multiple = if is_kept {
+      Wide(values[column]).minus(given).over(@cell(column, column))
+    } else {
+      Wide(0.0)
+    }
+
+    multiples.push(multiple)
+    leverage = leverage.plus(multiple.squared())
+  }
+
+  forecasts
+}
+
+// Returns a cell of the table in the caller's units.
+fn System.cell(self, row: Int, column: Int) -> Wide {
+  Wide(@table.at(row, column), @scales[column].exponent)
 }

@@ -1,4 +1,4 @@
-import rowfit { Fit, Summary }
+import rowfit { Fit, Summary, Uncertainty }
 
 pub data Row { values: List<F64>, response: F64, weight: F64 = 1.0 }
 
@@ -91,4 +91,23 @@ pub fn Sample.row(self) -> Row {
 pub fn doubled(take summary: Summary, doublings: Size) -> Summary {
   for _ in 0..doublings { summary.merge(copy summary) }
   summary
+}
+
+// Five rows of one predictor, whose fit is 10 + 2.2 x.
+pub const line_rows: List<Row> =
+  rows_of([[0.0, 10.0], [1.0, 12.0], [2.0, 15.0], [3.0, 16.0], [4.0, 19.0]])
+
+// Says whether a number is right to the digits that are written.
+pub fn rounds_to(number: F64, written: Str) -> Bool {
+  number.to_fixed(written.cut('.').1?.size else 0) == written
+}
+
+pub fn expect_uncertainty(actual: Uncertainty?, error: Str, low: Str, high: Str) {
+  given = actual else panic("the standard error is withheld")
+  expect rounds_to(given.standard_error, error)
+  expect rounds_to(given.low, low) and rounds_to(given.high, high)
+}
+
+pub fn error_of(uncertainty: Uncertainty?) -> F64 {
+  uncertainty?.standard_error else panic("the standard error is withheld")
 }

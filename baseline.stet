@@ -1,0 +1,119 @@
+// Asks a fit what it expects of new rows.
+
+part of rowfit
+
+pub const default_level = 0.95
+
+// A fit, with what it takes to predict from it. It doesn't change when its summary does.
+pub type Baseline { pub readonly fit: Fit, system: System }
+
+// A number's standard error, and the ends of its interval.
+pub data Uncertainty { standard_error: F64, low: F64, high: F64 }
+
+pub data Prediction {
+  expected: F64,
+
+  // That of the expected response. Both are none if the fit has no standard errors.
+  uncertainty: Uncertainty?,
+
+  // That of one new reading, of the weight that was given.
+  reading_uncertainty: Uncertainty?,
+}
+
+// Why a baseline gave no answer. These aren't among Problem's cases, so that a caller's match on a
+// Problem needn't know of them.
+pub type Refusal =
+  | wrong_size(WrongSize)
+  | bad_value(Text)
+  | bad_weight
+  | bad_level
+  | empty_baseline
+  | out_of_range
+
+Refusal is Shown {
+  fn text(self) -> Text {
+    match self {
+      :wrong_size(size) => "{Problem.wrong_size(size)}"
+      :bad_value(name) => "the value of {name} is missing or infinite"
+      :bad_weight => "the weight must be positive and finite"
+      :bad_level => "the level must be from {min_level} to {max_level}"
+      :empty_baseline => "the baseline has no accepted rows"
+      :out_of_range => "the answer is too large for a float"
+    }
+  }
+}
+
+// Makes a baseline of the fit that `fit` gives.
+pub fn Summary.baseline(self, tolerance: Tolerance = default_tolerance) -> Baseline fails Problem {
+  @baseline_subset(@predictors, tolerance)
+}
+
+// Makes a baseline of the fit that `fit_subset` gives.
+pub fn Summary.baseline_subset(
+  self,
+  chosen: [Text],
+  tolerance: Tolerance = default_tolerance,
+) -> Baseline fails Problem {
+  check_distinct(chosen)
+  system = @system_for(chosen, tolerance)
+  Baseline { fit: @fit_of(system, chosen), system }
+}
+
+// Predicts the response of a row, which has a value for each of the fit's predictors, in its order.
+// That includes the redundant ones.
+pub fn Baseline.predict(
+  self,
+  values: [F64],
+  weight: F64 = 1.0,
+  level: F64 = default_level,
+) -> Prediction fails Refusal {
+  if values.size != @fit.terms.size {
+    fail :wrong_size(WrongSize { expected: @fit.terms.size, given: values.size })
+  }
+
+  for at, value in values {
+    if not value.is_finite() { fail :bad_value(@fit.terms[at].name) }
+  }
+
+  if not (weight > 0.0 and weight.is_finite()) { fail :bad_weight }
+  noise = @noise(level)
+
+  row = List.filled(Int(@system.has_intercept), 1.0) + values
+  Forecast { value, leverage } = @system.forecasts(row)[row.size]
+  own_variance = Wide(1.0).over(Wide(weight))
+  Prediction {
+    expected: to_float(value),
+    uncertainty: uncertainty_of(value, leverage, noise),
+    reading_uncertainty: uncertainty_of(value, leverage.plus(own_variance), noise),
+  }
+}
+
+// The residual standard error, and how many standard errors an interval reaches on each side.
+data Noise { deviation: Wide, multiplier: Wide }
+
+// Returns none if the fit has no standard errors, and fails if nothing can be asked at this level.
+fn Baseline.noise(self, level: F64) -> Noise? fails Refusal {
+  if not (min_level <= level <= max_level) { fail :bad_level }
+  if @system.rows == 0 { fail :empty_baseline }
+
+  deviation = try @system.deviation()
+  Noise { deviation, multiplier: Wide(student.multiplier(level, @system.degrees_of_freedom())) }
+}
+
+// The variance is given as a multiple of the residuals'.
+fn uncertainty_of(center: Wide, variance: Wide, noise: Noise?) -> Uncertainty? fails Refusal {
+  Noise { deviation, multiplier } = try noise
+  error = deviation.times(variance.sqrt())
+  reach = error.times(multiplier)
+  Uncertainty {
+    standard_error: to_float(error),
+    low: to_float(center.minus(reach)),
+    high: to_float(center.plus(reach)),
+  }
+}
+
+fn to_float(number: Wide) -> F64 fails Refusal {
+  float = number.float()
+  if not float.is_finite() { fail :out_of_range }
+  float
+}
