@@ -1,4 +1,4 @@
-// Asks a fit what it expects of new rows.
+// Asks a fit what it expects of new rows, and what a later period saved.
 
 part of rowfit
 
@@ -20,6 +20,18 @@ pub data Prediction {
   reading_uncertainty: Uncertainty?,
 }
 
+// The totals are sums of weight × response, over a period's accepted rows.
+pub data Comparison {
+  actual_total: F64,
+  expected_total: F64,
+
+  // The expected total, less the actual one.
+  saving: F64,
+
+  // That of the saving. It's none if the fit has no standard errors.
+  uncertainty: Uncertainty?,
+}
+
 // Why a baseline gave no answer. These aren't among Problem's cases, so that a caller's match on a
 // Problem needn't know of them.
 pub type Refusal =
@@ -28,6 +40,9 @@ pub type Refusal =
   | bad_weight
   | bad_level
   | empty_baseline
+  | empty_period
+  | period_lacks_intercept
+  | period_lacks_predictor(Text)
   | out_of_range
 
 Refusal is Shown {
@@ -38,6 +53,9 @@ Refusal is Shown {
       :bad_weight => "the weight must be positive and finite"
       :bad_level => "the level must be from {min_level} to {max_level}"
       :empty_baseline => "the baseline has no accepted rows"
+      :empty_period => "the period has no accepted rows"
+      :period_lacks_intercept => "the period's summary has no intercept"
+      :period_lacks_predictor(name) => "the period has no predictor named {name}"
       :out_of_range => "the answer is too large for a float"
     }
   }
@@ -86,6 +104,42 @@ pub fn Baseline.predict(
     uncertainty: uncertainty_of(value, leverage, noise),
     reading_uncertainty: uncertainty_of(value, leverage.plus(own_variance), noise),
   }
+}
+
+// Compares a summary of later rows with what the fit expects of them. That summary needs an
+// intercept, and each of the fit's predictors, in any order. It may have others.
+pub fn Baseline.compare(self, period: Summary, level: F64 = default_level) -> Comparison
+    fails Refusal {
+  noise = @noise(level)
+  columns = @columns_in(period)
+  if period.accepted_rows == 0 { fail :empty_period }
+
+  // The intercept's row of the table holds each column's weighted sum, over the root of the total
+  // weight. So it can be predicted like any other row, and then scaled by that root.
+  sums = period.table.row(0)
+  root = Wide(sums[0])
+  Forecast { value, leverage } = @system.forecasts(columns.map(at => sums[at]))[columns.size]
+  (expected, actual) = (root.times(value), root.times(Wide(sums[sums.size - 1])))
+  saving = expected.minus(actual)
+  Comparison {
+    actual_total: to_float(actual),
+    expected_total: to_float(expected),
+    saving: to_float(saving),
+    uncertainty: uncertainty_of(saving, root.squared().times(leverage.plus(Wide(1.0))), noise),
+  }
+}
+
+// Returns the column of the period's table for each of the baseline's, but the response.
+fn Baseline.columns_in(self, period: Summary) -> List<Int> fails Refusal {
+  if not period.has_intercept { fail :period_lacks_intercept }
+
+  var columns = List.filled(Int(@system.has_intercept), 0)
+  for term in @fit.terms {
+    position = period.predictors.find(term.name) else fail :period_lacks_predictor(term.name)
+    columns.push(1 + position)
+  }
+
+  columns
 }
 
 // The residual standard error, and how many standard errors an interval reaches on each side.

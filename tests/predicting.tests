@@ -128,5 +128,8 @@ test "a refusal says what was wrong" {
   expect "{Refusal.bad_weight}" == "the weight must be positive and finite"
   expect "{Refusal.bad_level}" == "the level must be from 0.5 to 0.999999"
   expect "{Refusal.empty_baseline}" == "the baseline has no accepted rows"
+  expect "{Refusal.empty_period}" == "the period has no accepted rows"
+  expect "{Refusal.period_lacks_intercept}" == "the period's summary has no intercept"
+  expect "{Refusal.period_lacks_predictor("a")}" == "the period has no predictor named a"
   expect "{Refusal.out_of_range}" == "the answer is too large for a float"
 }
