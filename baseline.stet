@@ -5,7 +5,7 @@ part of rowfit
 pub const default_level = 0.95
 
 // A fit, with what it takes to predict from it. It doesn't change when its summary does.
-pub type Baseline { pub readonly fit: Fit, system: System }
+pub type Baseline { pub readonly fit: Fit, system: System, relations: List<Relation> }
 
 // A number's standard error, and the ends of its interval.
 pub data Uncertainty { standard_error: F64, low: F64, high: F64 }
@@ -18,6 +18,10 @@ pub data Prediction {
 
   // That of one new reading, of the weight that was given.
   reading_uncertainty: Uncertainty?,
+
+  // The redundant predictors that have left what the baseline saw of them, in the fit's order. The
+  // numbers above take no account of that.
+  strayed: List<Text>,
 }
 
 // The totals are sums of weight × response, over a period's accepted rows.
@@ -30,6 +34,9 @@ pub data Comparison {
 
   // That of the saving. It's none if the fit has no standard errors.
   uncertainty: Uncertainty?,
+
+  // As in a prediction, but over all of the period's rows.
+  strayed: List<Text>,
 }
 
 // Why a baseline gave no answer. These aren't among Problem's cases, so that a caller's match on a
@@ -74,7 +81,7 @@ pub fn Summary.baseline_subset(
 ) -> Baseline fails Problem {
   check_distinct(chosen)
   system = @system_for(chosen, tolerance)
-  Baseline { fit: @fit_of(system, chosen), system }
+  Baseline { fit: @fit_of(system, chosen), relations: relations_in(system), system }
 }
 
 // Predicts the response of a row, which has a value for each of the fit's predictors, in its order.
@@ -103,6 +110,7 @@ pub fn Baseline.predict(
     expected: to_float(value),
     uncertainty: uncertainty_of(value, leverage, noise),
     reading_uncertainty: uncertainty_of(value, leverage.plus(own_variance), noise),
+    strayed: @strayed(NewRows { rows: [row], count: 1, weight }),
   }
 }
 
@@ -116,16 +124,18 @@ pub fn Baseline.compare(self, period: Summary, level: F64 = default_level) -> Co
 
   // The intercept's row of the table holds each column's weighted sum, over the root of the total
   // weight. So it can be predicted like any other row, and then scaled by that root.
-  sums = period.table.row(0)
-  root = Wide(sums[0])
-  Forecast { value, leverage } = @system.forecasts(columns.map(at => sums[at]))[columns.size]
-  (expected, actual) = (root.times(value), root.times(Wide(sums[sums.size - 1])))
+  table = period.table
+  rows = List.filled_by(table.size, row => columns.map(column => table.at(row, column)))
+  root = Wide(table.at(0, 0))
+  Forecast { value, leverage } = @system.forecasts(rows[0])[columns.size]
+  (expected, actual) = (root.times(value), root.times(Wide(table.at(0, table.size - 1))))
   saving = expected.minus(actual)
   Comparison {
     actual_total: to_float(actual),
     expected_total: to_float(expected),
     saving: to_float(saving),
     uncertainty: uncertainty_of(saving, root.squared().times(leverage.plus(Wide(1.0))), noise),
+    strayed: @strayed(NewRows { rows, count: period.accepted_rows }),
   }
 }
 
@@ -140,6 +150,11 @@ fn Baseline.columns_in(self, period: Summary) -> List<Int> fails Refusal {
   }
 
   columns
+}
+
+fn Baseline.strayed(self, later: NewRows) -> List<Text> {
+  first = Int(@system.has_intercept)
+  strayed_columns(@system, @relations, later).map(column => @fit.terms[column - first].name)
 }
 
 // The residual standard error, and how many standard errors an interval reaches on each side.

@@ -11,6 +11,7 @@ import json { Json }
 import ./rows { Batch, weigh }
 import ./screening { has_bad_value, is_flawed, is_usable, max_weighted_value, screen }
 import ./solving { Forecast, System }
+import ./straying { NewRows, Relation, relations_in, strayed_columns }
 import ./student { max_level, min_level }
 import ./triangle { Triangle, are_plausible_carries, are_plausible_cells }
 import ./wide { Wide }

@@ -22,6 +22,9 @@ pub type System {
 
   // For each column but the response, whether it was kept.
   pub readonly is_fitted: List<Bool>,
+
+  // For each of those, its diagonal cell, which the table loses if the column is left out.
+  diagonals: List<F64>,
 }
 
 // A column's length is `length * 2^exponent`.
@@ -53,10 +56,11 @@ pub fn System.new(
     }))
   }
 
-  var system = System { table, scales, rows, has_intercept, is_fitted: [] }
+  var system = System { table, scales, rows, has_intercept, is_fitted: [], diagonals: [] }
   for column in 0..columns.size {
     // With n rows, any n fitted columns explain all the others, whatever the rounding.
     is_explained = system.degrees_of_freedom() == 0 or system.is_explained(column, tolerance)
+    system.diagonals.push(system.table.at(column, column))
     if is_explained { system.table.leave_out(column) }
     system.is_fitted.push(not is_explained)
   }
@@ -99,10 +103,12 @@ fn System.rounded_length(self, column: Int) -> F64 {
 // that were made without them, which are commonly off by up to 100.
 const max_rounding_rows = 4096
 
-// How much of a column's length may be rounding error.
-fn System.rounding(self) -> F64 {
-  4.0 * F64.epsilon() * F64(min(@rows, max_rounding_rows) + @table.size).sqrt()
+// How much of a column's length may be rounding error, in a table of that many rows and columns.
+pub fn rounding_share(rows: Int, columns: Size) -> F64 {
+  4.0 * F64.epsilon() * F64(min(rows, max_rounding_rows) + columns).sqrt()
 }
+
+fn System.rounding(self) -> F64 { rounding_share(@rows, @table.size) }
 
 fn System.response(self) -> Int { @table.size - 1 }
 
@@ -215,4 +221,20 @@ pub fn System.forecasts(self, values: [F64]) -> List<Forecast> {
 // Returns a cell of the table in the caller's units.
 fn System.cell(self, row: Int, column: Int) -> Wide {
   Wide(@table.at(row, column), @scales[column].exponent)
+}
+
+// Returns a column's length about zero. This and the next two are in the caller's units as well.
+pub fn System.length(self, column: Int) -> Wide {
+  Wide(@scales[column].length, @scales[column].exponent)
+}
+
+// Returns the length of the part of a column that the earlier kept ones don't explain.
+pub fn System.unexplained(self, column: Int) -> Wide {
+  Wide(@diagonals[column], @scales[column].exponent)
+}
+
+// Returns the multiples of the earlier columns whose sum comes closest to this one.
+pub fn System.multiples(self, column: Int) -> List<Wide> {
+  scaled = @table.regress(column)
+  List.filled_by(column, at => Wide(scaled[at], @scales[column].exponent - @scales[at].exponent))
 }

@@ -1,4 +1,4 @@
-import rowfit { Fit, Summary, Uncertainty }
+import rowfit { Fit, Prediction, Summary, Uncertainty }
 
 pub data Row { values: List<F64>, response: F64, weight: F64 = 1.0 }
 
@@ -110,4 +110,10 @@ pub fn expect_uncertainty(actual: Uncertainty?, error: Str, low: Str, high: Str)
 
 pub fn error_of(uncertainty: Uncertainty?) -> F64 {
   uncertainty?.standard_error else panic("the standard error is withheld")
+}
+
+pub fn expect_the_line_at_five(prediction: Prediction) {
+  expect agrees(prediction.expected, 21.0, 13)
+  expect_uncertainty(prediction.uncertainty, "0.541603", "19.2764", "22.7236")
+  expect_uncertainty(prediction.reading_uncertainty, "0.748331", "18.6185", "23.3815")
 }

@@ -1,19 +1,14 @@
-import rowfit { Baseline, Prediction, Refusal, Summary, WrongSize }
+import rowfit { Baseline, Refusal, Summary, WrongSize }
 import ./helpers {
-  Row, Samples, agrees, doubled, error_of, expect_uncertainty, line_rows, rounds_to, rows_of,
-  sample_names, summary_of,
+  Row, Samples, agrees, doubled, error_of, expect_the_line_at_five, expect_uncertainty, line_rows,
+  rounds_to, rows_of, sample_names, summary_of,
 }
 
 fn line() -> Baseline { summary_of(["x"], line_rows).baseline() }
 
-fn expect_the_line_at_five(prediction: Prediction) {
-  expect agrees(prediction.expected, 21.0, 13)
-  expect_uncertainty(prediction.uncertainty, "0.541603", "19.2764", "22.7236")
-  expect_uncertainty(prediction.reading_uncertainty, "0.748331", "18.6185", "23.3815")
-}
-
 test "a prediction has an interval for the expected response, and one for a new reading" {
   expect_the_line_at_five(line().predict([5.0]))
+  expect line().predict([5.0]).strayed.is_empty()
 }
 
 test "a weight narrows only the reading's interval, and a level widens both" {

@@ -1,0 +1,95 @@
+// Finds the redundant predictors that new rows have moved away from what a baseline saw of them.
+//
+// A row's gap is a predictor's value, less what the earlier kept columns give for it, times the
+// root of the row's weight.
+
+import ./solving { System, rounding_share }
+import ./wide { Wide }
+
+// A predictor has strayed if its gaps are more than this many times the baseline's.
+const max_growth = 10.0
+
+// How the earlier kept columns explain a redundant one, in the baseline's rows.
+pub type Relation {
+  pub readonly column: Int,
+  multiples: List<Wide>,
+
+  // The length of the gaps, and how much of that may be rounding error.
+  gap: Wide,
+  rounding: Wide,
+}
+
+// Stands for `count` rows, with a value for each of the baseline's columns but the response. A
+// period is given as its table's rows, whose gaps have the same length as those of its own.
+pub data NewRows { rows: List<List<F64>>, count: Int, weight: F64 = 1.0 }
+
+// Returns a relation for each redundant predictor, in order.
+pub fn relations_in(system: System) -> List<Relation> {
+  lengths = List.filled_by(system.is_fitted.size, column => system.length(column))
+  var relations = List<Relation>()
+  for column in Int(system.has_intercept)..lengths.size {
+    if system.is_fitted[column] { continue }
+
+    multiples = system.multiples(column)
+    rounding = rounding_of(multiples, lengths, system.rows)
+    relations.push(Relation { column, multiples, gap: system.unexplained(column), rounding })
+  }
+
+  relations
+}
+
+// Returns the length of the rounding error that may be in the gaps of `count` rows, from the
+// lengths of their columns. It's the allowance by which a fit finds a predictor redundant.
+fn rounding_of(multiples: [Wide], lengths: [Wide], count: Int) -> Wide {
+  // A smaller value is rounded as coarsely as the smallest normal float.
+  floor = Wide(F64(count) * F64.smallest_normal())
+  var parts = lengths[multiples.size].plus(floor)
+  for column, multiple in multiples {
+    parts = parts.plus(multiple.abs().times(lengths[column].plus(floor)))
+  }
+
+  parts.times(Wide(rounding_share(count, lengths.size + 1)))
+}
+
+pub fn strayed_columns(system: System, relations: [Relation], later: NewRows) -> List<Int> {
+  if relations.is_empty() { return [] }
+
+  forecasts = later.rows.map(row => system.forecasts(row))
+  lengths = List.filled_by(system.is_fitted.size, column => {
+    root_of_sum(later.rows.size, at => Wide(later.rows[at][column]).squared())
+  })
+
+  // Gaps with the baseline's root mean square would be this many times as long as its own. The
+  // weight is divided out here, so that it can't take a value beyond what a float holds.
+  proportion = Wide(F64(later.count) / F64(system.rows)).over(Wide(later.weight)).sqrt()
+  strays = relations.filter(relation => {
+    column = relation.column
+    gap = root_of_sum(later.rows.size, at => {
+      Wide(later.rows[at][column]).minus(forecasts[at][column].value).squared()
+    })
+
+    reach = root_of_sum(later.rows.size, at => forecasts[at][column].leverage)
+    own_rounding = rounding_of(relation.multiples, lengths, later.count)
+    gap.exceeds(relation.limit(proportion, reach).plus(own_rounding))
+  })
+
+  strays.map(relation => relation.column)
+}
+
+// Returns the longest that the baseline lets new gaps be.
+//
+// Its rounding error tilts the relation, which matters more the further the new rows lie from its
+// own. `reach`, the root of their leverage, is the most that an error can be multiplied by.
+fn Relation.limit(self, proportion: Wide, reach: Wide) -> Wide {
+  // Gaps that may be nothing but rounding error count for no more than such an error could.
+  // Otherwise they would hide a broken relation in rows that are much lighter than the baseline's.
+  is_exact = not @gap.exceeds(@rounding)
+  scale = if is_exact and proportion.exceeds(reach) { reach } else { proportion }
+  Wide(max_growth).times(@gap).times(scale).plus(@rounding.times(reach))
+}
+
+fn root_of_sum(count: Size, term: fn(Int) -> Wide) -> Wide {
+  var sum = Wide(0.0)
+  for at in 0..count { sum = sum.plus(term(at)) }
+  sum.sqrt()
+}
