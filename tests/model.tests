@@ -42,7 +42,13 @@ fn Fraction.is_at_most(self, other: Fraction) -> Bool { not other.minus(self).to
 
 fn Fraction.float(self) -> F64 { @top.divide_to_float(@bottom) else panic("too large") }
 
-// The weighted sums of products of each pair of columns. The response is the last.
+// The response is the last.
+fn columns_of(row: Row, chosen: [Int], has_intercept: Bool) -> List<Fraction> {
+  values = List.filled(Int(has_intercept), 1.0) + chosen.map(at => row.values[at]) + [row.response]
+  values.map(value => exactly(value))
+}
+
+// The weighted sums of products of each pair of columns.
 fn products(
   rows: [Row],
   chosen: [Int],
@@ -52,9 +58,7 @@ fn products(
   size = Int(has_intercept) + chosen.size + 1
   var sums = List.filled(size, List.filled(size, exactly(0.0)))
   for row in rows {
-    var values = List.filled(Int(has_intercept), exactly(1.0))
-    for at in chosen { values.push(exactly(row.values[at])) }
-    values.push(exactly(row.response))
+    values = columns_of(row, chosen, has_intercept)
     for i, a in values {
       weighted = exactly(F64(repeats)).times(exactly(row.weight)).times(a)
       for j, b in values { sums[i][j] = sums[i][j].plus(weighted.times(b)) }
@@ -95,6 +99,12 @@ fn squared_spread(rows: [Row], at: Int) -> Fraction {
   squares
 }
 
+pub fn accepted(rows: [Row]) -> List<Row> {
+  rows.filter(row => {
+    row.weight > 0.0 and (row.values + [row.response, row.weight]).all(value => value.is_finite())
+  })
+}
+
 // Fits the predictors at the chosen positions. Nothing is rounded, so with no tolerance, only one
 // that is explained exactly is redundant. Each row is taken to have come `repeats` times.
 pub fn exact_fit(
@@ -105,10 +115,7 @@ pub fn exact_fit(
   repeats: Size = 1,
   tolerance: F64 = 0.0,
 ) -> Fit {
-  rows = all_rows.filter(row => {
-    row.weight > 0.0 and (row.values + [row.response, row.weight]).all(value => value.is_finite())
-  })
-
+  rows = accepted(all_rows)
   var sums = products(rows, chosen, has_intercept, repeats), fitted = List<Int>()
   last = sums.size - 1
   var total = sums[last][last]
@@ -150,4 +157,91 @@ pub fn exact_fit(
     residual_standard_error: variance.map(each => each.sqrt()),
     r_squared: if total.top.is_zero() { none } else { total.minus(residual).over(total).float() },
   }
+}
+
+// A baseline's rows, which were all accepted, and what is fitted to them.
+pub data ExactBaseline {
+  names: List<Text>,
+  rows: List<Row>,
+  chosen: List<Int>,
+  has_intercept: Bool = true,
+  tolerance: F64 = 0.0,
+}
+
+pub data ExactTotals {
+  actual: F64,
+  expected: F64,
+  saving: F64,
+
+  // The standard errors of the expected total, and of the saving.
+  expected_error: F64?,
+  saving_error: F64?,
+  strayed: List<Text>,
+}
+
+// Goes through a period's accepted rows one at a time. Over its weight, the totals of a single row
+// are its prediction.
+pub fn ExactBaseline.totals(self, period: [Row]) -> ExactTotals {
+  fit = exact_fit(@names, @rows, @chosen, @has_intercept, tolerance: @tolerance)
+  var sums = products(@rows, @chosen, @has_intercept, 1), kept = List<Int>(), strayed = List<Text>()
+  (first, last) = (Int(@has_intercept), sums.size - 1)
+  for column in 0..last {
+    if column < first or fit.terms[column - first].estimate is not none {
+      sweep(edit sums, column)
+      kept.push(column)
+    } else {
+      usual = @mean_squared_gap(@rows, sums, kept, column)
+      if not @mean_squared_gap(period, sums, kept, column).is_at_most(exactly(100.0).times(usual)) {
+        strayed.push(fit.terms[column - first].name)
+      }
+    }
+  }
+
+  var totals = List.filled(sums.size, exactly(0.0)), weight = exactly(0.0)
+  for row in period {
+    weight = weight.plus(exactly(row.weight))
+    for column, value in columns_of(row, @chosen, @has_intercept) {
+      totals[column] = totals[column].plus(exactly(row.weight).times(value))
+    }
+  }
+
+  var factor = exactly(0.0)
+  for i in kept {
+    factor = factor.plus(totals[i].times(given(totals, sums, kept, i)))
+  }
+
+  expected = given(totals, sums, kept, last)
+  deviation = fit.residual_standard_error
+  ExactTotals {
+    actual: totals[last].float(),
+    expected: expected.float(),
+    saving: expected.minus(totals[last]).float(),
+    expected_error: deviation.map(each => each * factor.float().sqrt()),
+    saving_error: deviation.map(each => each * factor.plus(weight).float().sqrt()),
+    strayed,
+  }
+}
+
+// Multiplies the kept values by a column of the swept sums.
+fn given(values: [Fraction], sums: [List<Fraction>], kept: [Int], column: Int) -> Fraction {
+  var sum = exactly(0.0)
+  for i in kept { sum = sum.plus(values[i].times(sums[i][column])) }
+  sum
+}
+
+fn ExactBaseline.mean_squared_gap(
+  self,
+  rows: [Row],
+  sums: [List<Fraction>],
+  kept: [Int],
+  column: Int,
+) -> Fraction {
+  var sum = exactly(0.0)
+  for row in rows {
+    values = columns_of(row, @chosen, @has_intercept)
+    gap = values[column].minus(given(values, sums, kept, column))
+    sum = sum.plus(exactly(row.weight).times(gap).times(gap))
+  }
+
+  sum.over(exactly(F64(rows.size)))
 }
