@@ -1,7 +1,7 @@
 # Notes
 
 ## Open questions
-None.
+- **Should rule 12 cover an exact relation with a predictor that was itself dropped?** A gap is measured from the kept predictors alone, as the rule for straying says. Say that a loose tolerance drops a rounded `fahrenheit`, and `rankine` is exactly that plus a constant. Then `rankine` has the gaps of `fahrenheit`. It's named along with it, although their relation was kept, and a break between the two isn't named until it's ten times those gaps. Covering this would take a second kind of gap.
 
 ## Rules that must always hold
 1. The coefficients, standard errors and fit of any subset are those of weighted least squares on the accepted rows, even where summing squares would have lost them.
@@ -40,4 +40,6 @@ None.
 - An interval is two-sided, by Student's t with the baseline's degrees of freedom, and its multiplier is right to nine digits. Its level is from 0.5 to 0.999999.
 - A new reading's variance is the expected response's, plus the residual variance over the weight. A saving's is the expected total's, plus the residual variance times the period's total weight.
 - A redundant predictor has strayed if the root mean square of its weighted gaps in the new rows is more than ten times that in the baseline's. It's named, and the numbers are still given. A gap small enough to be rounding error doesn't count.
+- The allowance for rounding in a gap is the fit's own, times the root of the new rows' leverage, plus the same allowance on the new rows. So it grows with their distance from the baseline's rows. If the baseline's gaps are within the fit's allowance, they count for no more in a light row than a rounding error of their size could.
+- A baseline can be made from a summary with no rows, and then refuses every question. A level is checked even if there are no intervals. An answer is too large if any of its numbers is, even one end of an interval.
 - A period needs an intercept and all of the fit's predictors, and a row needs a finite value for each. That includes the redundant ones.

@@ -63,6 +63,20 @@ test "what doesn't vary in the rows doesn't vary in their summary" (seed: u16) {
   expect fit.r_squared is none
 }
 
+test "a relation that uneven rows keep doesn't stray, and one that they break does" (
+  seed: u16,
+  ways: [Way; 2],
+) {
+  var rng = random.new(seed)
+  baseline = summarize(uneven_rows(edit rng, 1.0), ways[0]).baseline(tolerance: 0.0)
+  later = uneven_rows(edit rng, 1.0)
+  expect baseline.compare(summarize(later, ways[1])).strayed.is_empty()
+  expect baseline.predict([1.8e9 + 1e15, 1e15, 7.0]).strayed.is_empty()
+
+  moved = later.map(row => Row { ..row, values: [row.values[0], row.values[1], 7.001] })
+  expect baseline.compare(summarize(moved, ways[1])).strayed == ["constant"]
+}
+
 type Count = Int where 1 <= it <= 200
 type Doublings = Int where 0 <= it <= 54
 type Bits = Int where 0 <= it <= 52
