@@ -38,6 +38,34 @@ pub fn check_stream(rows: Size, way: Way) {
   if fit.degrees_of_freedom != spare_rows { panic("the degrees of freedom were miscounted") }
 
   check_errors(fit, block_fit, repeats)
+  check_savings(stream, once, repeats)
+}
+
+// The stream is tried as the period, and then as the baseline. The later rows use a tenth less.
+fn check_savings(stream: Summary, once: Summary, repeats: Int) {
+  var rng = random.new(2), later = Summary(plant.columns)
+  readings = plant.read_meters(edit rng, block_rows)
+  add(
+    edit later,
+    plant.Readings { ..readings, energy: readings.energy.map(used => 0.9 * used) },
+    :in_batches,
+  )
+
+  (long, short) = (later.baseline().compare(stream), later.baseline().compare(once))
+  check("the actual total", long.actual_total, short.actual_total, F64(repeats))
+  check("the period's saving", long.saving, short.saving, F64(repeats))
+
+  from_stream = stream.baseline().compare(later)
+  check("the baseline's saving", from_stream.saving, once.baseline().compare(later).saving, 1.0)
+  if not (long.strayed + from_stream.strayed).is_empty() {
+    panic("a relation that was kept has strayed")
+  }
+
+  var row = copy readings.values[..plant.columns.size]
+  row[plant.factors.size] += 1e-9
+  if stream.baseline().predict(row).strayed != ["outside_fahrenheit"] {
+    panic("a broken relation wasn't named")
+  }
 }
 
 fn check_errors(fit: Fit, block_fit: Fit, repeats: Int) {
@@ -71,7 +99,9 @@ fn check_errors(fit: Fit, block_fit: Fit, repeats: Int) {
 fn check(name: Str, of_stream: F64?, of_block: F64?, factor: F64) {
   found = of_stream else panic("{name} is withheld")
   wanted = factor * (of_block else panic("{name} is withheld from the block"))
-  if not found.is_near(wanted, 1e-10 * wanted) { panic("{name} is {found}, and not {wanted}") }
+  if not found.is_near(wanted, 1e-10 * wanted.abs()) {
+    panic("{name} is {found}, and not {wanted}")
+  }
 }
 
 fn estimates_of(fit: Fit) -> List<Estimate> {
