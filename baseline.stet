@@ -6,6 +6,15 @@ pub const default_level = 0.95
 
 // A fit, with what it takes to predict from it. It doesn't change when its summary does.
 pub type Baseline { pub readonly fit: Fit, system: System, relations: List<Relation> }
+  // The system is the one that gave the fit.
+  claim @system.is_fitted.size == Int(@system.has_intercept) + @fit.terms.size
+  claim every at, term in @fit.terms {
+    (term.estimate is not none) == @system.is_fitted[Int(@system.has_intercept) + at]
+  }
+
+  claim @fit.degrees_of_freedom == @system.degrees_of_freedom()
+  claim (@fit.residual_standard_error is not none) == (@fit.degrees_of_freedom > 0)
+  claim every relation in @relations { is_redundant_predictor(@system, relation.column) }
 
 // A number's standard error, and the ends of its interval.
 pub data Uncertainty { standard_error: F64, low: F64, high: F64 }
@@ -68,8 +77,29 @@ Refusal is Shown {
   }
 }
 
+spec fn is_level(level: F64) -> Bool { 0.5 <= level <= 0.999999 }
+
+spec fn Baseline.gives(self, number: F64, uncertainty: Uncertainty?) -> Bool {
+  number.is_finite()
+    and (uncertainty is none) == (@fit.residual_standard_error is none)
+    and if uncertainty is some(given) {
+      given.standard_error.is_finite() and given.low.is_finite() and given.high.is_finite()
+    }
+}
+
+spec fn Fit.drops_all(self, names: [Text]) -> Bool {
+  every name in names {
+    any term in @terms { term.name == name and term.estimate is none }
+  }
+}
+
 // Makes a baseline of the fit that `fit` gives.
 pub fn Summary.baseline(self, tolerance: Tolerance = default_tolerance) -> Baseline fails Problem {
+  claim fails
+    == any each in @system_for(@predictors, tolerance).estimates() { is_out_of_range(each) }
+  claim if succeeds { identical(result.fit, @fit(tolerance)) }
+  claim if succeeds { result.system.rows == @accepted_rows }
+
   @baseline_subset(@predictors, tolerance)
 }
 
@@ -79,6 +109,14 @@ pub fn Summary.baseline_subset(
   chosen: [Text],
   tolerance: Tolerance = default_tolerance,
 ) -> Baseline fails Problem {
+  // This is just when `fit_subset` succeeds.
+  claim succeeds
+    == (are_distinct(chosen)
+      and (every name in chosen { @predictors.has(name) })
+      and every each in @system_for(chosen, tolerance).estimates() { not is_out_of_range(each) })
+  claim if succeeds { identical(result.fit, @fit_subset(chosen, tolerance)) }
+  claim if succeeds { result.system.rows == @accepted_rows }
+
   check_distinct(chosen)
   system = @system_for(chosen, tolerance)
   Baseline { fit: @fit_of(system, chosen), relations: relations_in(system), system }
@@ -92,6 +130,34 @@ pub fn Baseline.predict(
   weight: F64 = 1.0,
   level: F64 = default_level,
 ) -> Prediction fails Refusal {
+  spec is_sound = values.size == @fit.terms.size
+    and (every value in values { value.is_finite() })
+    and 0.0 < weight < F64.infinity()
+    and is_level(level)
+    and @system.rows != 0
+  claim if succeeds { is_sound }
+  claim if fails refusal {
+    match refusal {
+      :wrong_size(size) => values.size != @fit.terms.size
+        and size.given == values.size
+        and size.expected == @fit.terms.size
+      :bad_value(name) => values.size == @fit.terms.size
+        and any at, term in @fit.terms { term.name == name and not values[at].is_finite() }
+      :bad_weight => not (0.0 < weight < F64.infinity())
+      :bad_level => not is_level(level)
+      :empty_baseline => @system.rows == 0
+      :out_of_range => is_sound
+      else => false
+    }
+  }
+
+  claim if succeeds {
+    @gives(result.expected, result.uncertainty)
+      and @gives(result.expected, result.reading_uncertainty)
+  }
+
+  claim if succeeds { @fit.drops_all(result.strayed) }
+
   if values.size != @fit.terms.size {
     fail :wrong_size(WrongSize { expected: @fit.terms.size, given: values.size })
   }
@@ -118,6 +184,32 @@ pub fn Baseline.predict(
 // intercept, and each of the fit's predictors, in any order. It may have others.
 pub fn Baseline.compare(self, period: Summary, level: F64 = default_level) -> Comparison
     fails Refusal {
+  spec is_sound = period.has_intercept
+    and (every term in @fit.terms { period.predictors.has(term.name) })
+    and period.accepted_rows > 0
+    and is_level(level)
+    and @system.rows != 0
+  claim if succeeds { is_sound }
+  claim if fails refusal {
+    match refusal {
+      :period_lacks_intercept => not period.has_intercept
+      :period_lacks_predictor(name) => not period.predictors.has(name)
+        and any term in @fit.terms { term.name == name }
+      :empty_period => period.accepted_rows == 0
+      :bad_level => not is_level(level)
+      :empty_baseline => @system.rows == 0
+      :out_of_range => is_sound
+      else => false
+    }
+  }
+
+  claim if succeeds {
+    result.actual_total.is_finite() and result.expected_total.is_finite()
+  }
+
+  claim if succeeds { @gives(result.saving, result.uncertainty) }
+  claim if succeeds { @fit.drops_all(result.strayed) }
+
   noise = @noise(level)
   columns = @columns_in(period)
   if period.accepted_rows == 0 { fail :empty_period }
@@ -141,6 +233,12 @@ pub fn Baseline.compare(self, period: Summary, level: F64 = default_level) -> Co
 
 // Returns the column of the period's table for each of the baseline's, but the response.
 fn Baseline.columns_in(self, period: Summary) -> List<Int> fails Refusal {
+  claim if succeeds {
+    every at, term in @fit.terms {
+      period.predictors.get(result[Int(@system.has_intercept) + at] - 1) == term.name
+    }
+  }
+
   if not period.has_intercept { fail :period_lacks_intercept }
 
   var columns = List.filled(Int(@system.has_intercept), 0)

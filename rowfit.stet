@@ -11,7 +11,7 @@ import json { Json }
 import ./rows { Batch, weigh }
 import ./screening { has_bad_value, is_flawed, is_usable, max_weighted_value, screen }
 import ./solving { Forecast, System }
-import ./straying { NewRows, Relation, relations_in, strayed_columns }
+import ./straying { NewRows, Relation, is_redundant_predictor, relations_in, strayed_columns }
 import ./student { max_level, min_level }
 import ./triangle { Triangle, are_plausible_carries, are_plausible_cells }
 import ./wide { Wide }
@@ -449,6 +449,8 @@ pub fn Summary.fit_subset(self, chosen: [Text], tolerance: Tolerance = default_t
 }
 
 fn Summary.fit_of(self, system: System, chosen: [Text]) -> Fit fails Problem {
+  require system.is_fitted.size == Int(@has_intercept) + chosen.size
+
   estimates = system.estimates()
   if estimates.any(each => each is some(estimate) and not is_finite(estimate)) {
     fail :out_of_range

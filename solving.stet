@@ -41,6 +41,7 @@ pub fn System.new(
 ) -> System {
   require rows >= 0
   claim result.rows == rows and result.is_fitted.size == columns.size
+  claim result.has_intercept == has_intercept
   claim result.degrees_of_freedom() >= 0
 
   all_columns = columns + [source.size - 1]

@@ -23,8 +23,14 @@ pub type Relation {
 // period is given as its table's rows, whose gaps have the same length as those of its own.
 pub data NewRows { rows: List<List<F64>>, count: Int, weight: F64 = 1.0 }
 
+pub spec fn is_redundant_predictor(system: System, column: Int) -> Bool {
+  Int(system.has_intercept) <= column < system.is_fitted.size and not system.is_fitted[column]
+}
+
 // Returns a relation for each redundant predictor, in order.
 pub fn relations_in(system: System) -> List<Relation> {
+  claim every relation in result { is_redundant_predictor(system, relation.column) }
+
   lengths = List.filled_by(system.is_fitted.size, column => system.length(column))
   var relations = List<Relation>()
   for column in Int(system.has_intercept)..lengths.size {
@@ -52,6 +58,10 @@ fn rounding_of(multiples: [Wide], lengths: [Wide], count: Int) -> Wide {
 }
 
 pub fn strayed_columns(system: System, relations: [Relation], later: NewRows) -> List<Int> {
+  claim every column in result {
+    any relation in relations { relation.column == column }
+  }
+
   if relations.is_empty() { return [] }
 
   forecasts = later.rows.map(row => system.forecasts(row))
