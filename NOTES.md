@@ -15,7 +15,7 @@
 9. With an intercept, adding a constant to a predictor doesn't change which predictors are named redundant, unless the constant is so large that rounding hides what was unexplained.
 10. A predictor that the intercept and earlier ones explain exactly is named redundant at any tolerance, with any offset, and after any number of rows and merges. The limit on this rule is a summary that was written without `carries`. It gets no larger allowance for rounding, so if its weights were a billion times apart, a constant predictor in it can get a coefficient.
 11. Predictions, savings and their standard errors are those of weighted least squares, with any offset, even where summing squares would have lost them.
-12. New rows that break an exact relation among a baseline's predictors by more than rounding always get the redundant one named. Rows that keep it never do, however far they lie from the baseline's.
+12. New rows that break an exact relation among a baseline's predictors by more than rounding always get the redundant one named. Rows that keep it never do, however far they lie from the baseline's. The limit on rule 10 applies here too.
 13. Any fit can serve as a baseline. Rows that its summary takes later don't change it, and asking it changes no summary.
 14. A prediction or a saving has standard errors and intervals exactly when its baseline's fit has standard errors.
 

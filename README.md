@@ -1,5 +1,5 @@
 # rowfit
-Fits a linear model to a stream of weighted rows, without keeping them. Each row is folded into a small triangular table by Givens rotations, which avoid the precision loss of summing squares. At any moment you can ask for the coefficients, standard errors and fit of any subset of the predictors, and summaries of separate shards can be merged.
+Fits a linear model to a stream of weighted rows, without keeping them. Each row is folded into a small triangular table by Givens rotations, which avoid the precision loss of summing squares. At any moment you can ask for the coefficients, standard errors and fit of any subset of the predictors, and summaries of separate shards can be merged. A fit can also serve as a baseline, to predict new rows and to measure what a later period saved.
 
 Add it to a Stet project with `stet add PATH/TO/THIS/FOLDER stats/rowfit`. Then this program
 
@@ -48,7 +48,7 @@ demo/main.stet explains a plant's energy use from a dozen factors, in four shard
 | `accepted_rows`, `rejected_rows` | The counts so far. |
 | `bytes.encode(summary)`, `json.encode(summary)` | Write a summary, to save it or send it to another machine. The same modules read it back. |
 
-A call that can't be done fails with a `Problem`, such as `:unknown_predictor(name)` or `:wrong_size(…)`.
+One of these calls that can't be done fails with a `Problem`, such as `:unknown_predictor(name)` or `:wrong_size(…)`.
 
 A `Fit` has an `intercept`, a list of `terms`, `degrees_of_freedom`, `residual_sum_of_squares`, `residual_standard_error` and `r_squared`. `fit.redundant()` names the redundant predictors. `fit.estimate(name)` returns a predictor's `coefficient` and `standard_error`, or none if it's redundant.
 
@@ -59,9 +59,66 @@ A `Fit` has an `intercept`, a list of `terms`, `degrees_of_freedom`, `residual_s
 - **Rounding hides** an unexplained part that is tiny beside the values themselves, and such a predictor is redundant at any tolerance. The allowance is about 1e-15 times the root of the row count, and 6e-14 from 4,096 rows on. It's a share of the weighted lengths about zero of the predictor and of the terms that explain it, the intercept among them. So in a long stream, a predictor is hidden if it varies by less than about 1e-13 of its size, which is 0.2 ms for a Unix time. So is a small one that differs that little from a difference of large ones. And one row hides every predictor if it outweighs all the others 1e26 to 1e30 times, or less where there's an offset.
 - **Standard errors** are none until there are more accepted rows than fitted coefficients. The intercept counts as one, and a redundant predictor doesn't.
 - **Guard a summary that you store or send,** with a checksum of your own. It has none, and reading refuses only the damage that is listed below. A damaged count can be read, and gives wrong standard errors. A shard that is merged twice counts twice.
-- **A summary that was written without `carries`,** by an early build, keeps that build's rounding error. If its weights were a billion times apart or so, that can exceed the allowance, and a constant predictor then gets a coefficient. Rebuild such a summary from its rows, or leave that predictor out with `fit_subset`.
+- **A summary that was written without `carries`,** by an early build, keeps that build's rounding error, and gets no larger allowance. If its weights were a billion times apart or so, that error can exceed the allowance, and a constant predictor then gets a coefficient, or seems to stray. Rebuild such a summary from its rows, or leave that predictor out with `fit_subset`.
 
 With a dozen predictors, a billion rows took 140 seconds in batches on one core, and 530 one at a time. The demo took 40 seconds for them on four cores, in 10 MB. For p predictors, memory and the time for a row grow as p², and the time for a fit as p³.
+
+## Measuring a saving
+```stet
+import stats/rowfit { Summary }
+
+fn main() {
+  // Each row is a month's daily averages, weighted by its days.
+  var before = Summary(["tonnes", "setpoint"])
+  _ = before.add([4.0, 20.0], 271.0, weight: 31.0)
+  _ = before.add([9.0, 20.0], 334.0, weight: 28.0)
+  _ = before.add([7.0, 20.0], 305.0, weight: 31.0)
+  _ = before.add([2.0, 20.0], 247.0, weight: 30.0)
+  _ = before.add([6.0, 20.0], 298.0, weight: 31.0)
+  baseline = before.baseline()
+
+  var after = Summary(["tonnes", "setpoint"])
+  _ = after.add([5.0, 20.0], 262.0, weight: 30.0)
+  _ = after.add([8.0, 19.0], 297.0, weight: 31.0)
+
+  comparison = baseline.compare(after)
+  Console.print(
+    "saved {comparison.saving.to_fixed(0)} of {comparison.expected_total.to_fixed(0)} kWh"
+  )
+  if comparison.uncertainty is some(range) {
+    Console.print("95% interval: {range.low.to_fixed(0)} to {range.high.to_fixed(0)}")
+  }
+
+  for name in comparison.strayed { Console.print("the baseline can't account for {name}") }
+
+  prediction = baseline.predict([10.0, 20.0])
+  Console.print("10 tonnes would have taken {prediction.expected.to_fixed(0)} kWh a day")
+}
+```
+
+prints
+
+```text
+saved 1375 of 18442 kWh
+95% interval: 986 to 1764
+the baseline can't account for setpoint
+10 tonnes would have taken 345 kWh a day
+```
+
+| Call | What it does |
+|-|-|
+| `summary.baseline(tolerance: 1e-9)`, `summary.baseline_subset(names, tolerance: 1e-9)` | Fit as `fit` and `fit_subset` do, and return a `Baseline`, whose `fit` is that fit. Later rows don't change it. To keep one, save its summary. |
+| `baseline.predict(values, weight: 1.0, level: 0.95)` | Takes a value for each of the fit's predictors, redundant ones too, in its order. Gives the `expected` response with its `uncertainty`, the `reading_uncertainty` of one new reading of that weight, and `strayed`. |
+| `baseline.compare(period, level: 0.95)` | Takes a summary of later rows, which needs an intercept and each of the fit's predictors, and may have others. Gives the `actual_total`, the `expected_total`, the `saving` with its `uncertainty`, and `strayed`. |
+
+An `Uncertainty` has a `standard_error`, and an interval from `low` to `high`. It's none if the fit has no standard errors. `predict` and `compare` fail with a `Refusal`: `:wrong_size(…)`, `:bad_value(name)`, `:bad_weight`, `:bad_level`, `:empty_baseline`, `:empty_period`, `:period_lacks_intercept`, `:period_lacks_predictor(name)`, or `:out_of_range` if a number in the answer is too large for a float.
+
+- **Intervals assume independent errors,** and so do standard errors. Readings that are close in time often err the same way, and the true uncertainty is then larger. An interval is two-sided, by Student's t with the baseline's degrees of freedom, at a level from 0.5 to 0.999999.
+- **Totals** are sums of weight × response over the period's accepted rows, and the saving is the expected total less the actual one. So weights of 1 give plain totals, and so do daily averages that are weighted by their days. Give new rows' weights in the same unit as the baseline's.
+- **Check `strayed`.** A redundant predictor adds nothing to an answer, so the numbers are given as if it had stayed as it was. A row's gap is the predictor's value, less what the intercept and the earlier kept predictors give for it in the baseline, times the root of the row's weight. It has strayed if the root mean square of its gaps is more than ten times the baseline's. Only kept predictors count in that, so a copy of a dropped predictor strays when that one does.
+- **A gap that may be rounding error doesn't count.** The allowance is the fit's, so near the rows of a long baseline it's a few times 1e-13 of the values involved. It grows with the new rows' distance from those, as the standard error of a prediction does. It's also larger for light rows, if a few of the baseline's outweigh all the rest.
+
+With a dozen predictors, a prediction takes about 9 microseconds and a comparison about 50, however many rows there were. They grow as p² and at most p³: with 1,000 predictors, they took 0.05 and 10 seconds.
 
 ## What's proved
 These hold for every call that returns.
@@ -76,9 +133,13 @@ These hold for every call that returns.
 - Every coefficient in a fit has a standard error if there are more accepted rows than fitted coefficients, and otherwise none has.
 - A summary is written with its own predictors, intercept, counts and table, and one that is read has those that it was given. It's refused exactly if a name is repeated, a count is negative or too large, or the table has the wrong shape, a number that is too large or not finite, or more rows in use than were accepted. This proof stops at the `Snapshot`, so its bytes and JSON are only tested.
 - The size of the table depends only on the number of predictors and on whether there's an intercept.
+- A baseline can be made exactly when its fit can, and its `fit` is that very fit.
+- A row is only predicted if it has the right size, finite values and a positive, finite weight. A period is only compared if it has an intercept, each of the fit's predictors and an accepted row. Both need a level in range and a baseline with an accepted row. A refusal gives a cause that is true, and only `:out_of_range` can refuse a question that meets all of those. That it does so only when the true answer is too large is only tested.
+- Every number in a prediction or a comparison is finite, because that's checked on every call. They have standard errors and intervals exactly when the fit has a residual standard error.
+- Only redundant predictors are named as strayed. Which of them are, and in what order, is only tested.
 
 ## What's only tested
-None of the arithmetic is proved: what an accepted row or a merge does to the table, the values in a fit, and which predictors are found redundant.
+None of the arithmetic is proved: what an accepted row or a merge does to the table, the values in a fit, a prediction or a saving, and which predictors are found redundant or strayed.
 - Fits of generated rows, in any subset and from merged shards, are compared with least squares in exact fractions. So are summaries that were merged up to 2^58 rows. Longley's data gives NIST's certified values to 10 digits, and models of up to 130 predictors give the fit that is worked out by hand.
 - Which predictors are redundant is compared with the rule in exact fractions, at six tolerances, and is the same after offsets of up to ten million are added. One that is explained exactly is tried with offsets of up to 2^52, in units down to the smallest float, and after merges that repeat the rows up to 2^54 times.
 - The default tolerance and the allowance for rounding are tried from just above and just below, the second both for predictors and for R squared. With a tolerance of 0, variation of a trillionth is still found after the rows have been repeated up to 2^55 times.
@@ -86,6 +147,9 @@ None of the arithmetic is proved: what an accepted row or a merge does to the ta
 - Generated floats of any size give no NaN, no negative standard error and no R squared outside 0 to 1.
 - Batches of up to 100,000 rows are compared with adding their rows one by one. Bad rows among good ones don't change a fit's last bit.
 - A summary that was written is accepted when it's read, and has the same fit, also after more rows. There is no checksum, so a number that was changed to another plausible one isn't noticed.
-- Over a long stream, the coefficients, standard errors, residuals and R squared don't drift, and a redundant predictor is still found. test/long_stream.stet tries millions of rows, and slow/billion_rows.stet a billion.
+- Over a long stream, the coefficients, standard errors, residuals and R squared don't drift, and a redundant predictor is still found. test/long_stream.stet tries millions of rows, and slow/billion_rows.stet a billion. Both also try the stream as a period and as a baseline.
+- Predictions, totals, savings, their standard errors and what has strayed are compared with exact fractions, for any subset of merged shards at three tolerances, and with offsets of up to 1e12. An offset costs about as many digits as it has more than the variation.
+- Rows that keep an exact relation are tried at up to 1e200 times the baseline's spread, in units down to the smallest float, with weights up to 1e14 apart, and with the rows repeated up to 2^50 times. Breaks of a ten-billionth are found, and the allowance is tried from just above and just below.
+- Student's multiplier is compared to 11 digits with 60 values from mpmath, at up to 2^63 − 1 degrees of freedom. It's also put back into the distribution's finite sum, at every count up to 1,200.
 
 Indexes and integer overflow are checked at run time where they aren't proved.
