@@ -1,7 +1,7 @@
 # Notes
 
 ## Open questions
-- **Should rule 12 cover an exact relation with a predictor that was itself dropped?** A gap is measured from the kept predictors alone, as the rule for straying says. Say that a loose tolerance drops a rounded `fahrenheit`, and `rankine` is exactly that plus a constant. Then `rankine` has the gaps of `fahrenheit`. It's named along with it, although their relation was kept, and a break between the two isn't named until it's ten times those gaps. Covering this would take a second kind of gap.
+None.
 
 ## Rules that must always hold
 1. The coefficients, standard errors and fit of any subset are those of weighted least squares on the accepted rows, even where summing squares would have lost them.
@@ -11,13 +11,15 @@
 5. There are no standard errors until there are more rows than fitted coefficients, and then every coefficient has one.
 6. A summary doesn't grow with its rows.
 7. A call that fails leaves the summary as it was.
-8. Rounding error doesn't build up with the rows, whatever their weights, and however often a summary is merged, or saved and read back.
+8. Rounding error doesn't build up with the rows, whatever their weights, and however often a summary is merged, faded, or saved and read back.
 9. With an intercept, adding a constant to a predictor doesn't change which predictors are named redundant, unless the constant is so large that rounding hides what was unexplained.
 10. A predictor that the intercept and earlier ones explain exactly is named redundant at any tolerance, with any offset, and after any number of rows and merges. The limit on this rule is a summary that was written without `carries`. It gets no larger allowance for rounding, so if its weights were a billion times apart, a constant predictor in it can get a coefficient.
 11. Predictions, savings and their standard errors are those of weighted least squares, with any offset, even where summing squares would have lost them.
-12. New rows that break an exact relation among a baseline's predictors by more than rounding always get the redundant one named. Rows that keep it never do, however far they lie from the baseline's. The limit on rule 10 applies here too.
+12. New rows that break an exact relation among a baseline's predictors by more than rounding always get the redundant one named. Rows that keep it never do, however far they lie from the baseline's. The limit on rule 10 applies here too. Another limit is that a gap is measured from the kept predictors alone. So if a relation involves one that was dropped, the other is named along with it, although the relation was kept, and a break between the two isn't named until it's ten times the baseline's gaps.
 13. Any fit can serve as a baseline. Rows that its summary takes later don't change it, and asking it changes no summary.
 14. A prediction or a saving has standard errors and intervals exactly when its baseline's fit has standard errors.
+15. A faded summary answers as if its rows had come with the faded weights.
+16. Fading changes neither row count.
 
 ## Other rules
 - With an intercept, a predictor is redundant if the part that the intercept and the earlier kept predictors don't explain is at most the tolerance times its spread: the root of the sum of weight × (value − weighted mean)², over the accepted rows. Without one, its length is measured about zero. A part that is small enough to be rounding error is redundant at any tolerance.
@@ -43,3 +45,5 @@
 - The allowance for rounding in a gap is the fit's own, times the root of the new rows' leverage, plus the same allowance on the new rows. So it grows with their distance from the baseline's rows. If the baseline's gaps are within the fit's allowance, they count for no more in a light row than a rounding error of their size could.
 - A baseline can be made from a summary with no rows, and then refuses every question. A level is checked even if there are no intervals. An answer is too large if any of its numbers is, even one end of an interval.
 - A period needs an intercept and all of the fit's predictors, and a row needs a finite value for each. That includes the redundant ones.
+- A fade multiplies the weight of each row accepted so far by a factor that is more than 0 and at most 1. Rows that are added or merged in later keep the weights that they come with. A faded row is still one row in the degrees of freedom.
+- A factor of 1 changes nothing, and nor does fading a summary with no accepted rows. A factor that is out of range or missing makes the call fail, even if there are no rows.

@@ -144,13 +144,26 @@ test "a gap is ignored just below the allowance for rounding, and named just abo
   expect baseline.predict([1.0 + 1.2 * 1.2e-13]).strayed == ["setpoint"]
 }
 
-// This is the open question in NOTES.md. b has gaps of 3 in size, and so has its copy.
+// This is a limit on rule 12 in NOTES.md. b has gaps of 3 in size, and so has its copy.
 test "a copy of a predictor that was dropped is judged by the kept ones alone" {
   lists = [[-1.0, 993.0], [-1.0, 999.0], [1.0, 1001.0], [1.0, 1007.0]]
   rows = lists.map(list => Row { values: [list[0], list[1], list[1]], response: list[0] })
   baseline = summary_of(["a", "b", "copy"], rows).baseline(tolerance: 0.61)
   expect baseline.predict([1.0, 1004.0, 1005.0]).strayed.is_empty()
   expect baseline.predict([1.0, 1035.0, 1035.0]).strayed == ["b", "copy"]
+}
+
+test "so is a predictor that is a dropped one plus a constant" {
+  rows = rows_of([
+    [-1.0, 993.0, 994.0, 1.0],
+    [-1.0, 999.0, 1000.0, 2.0],
+    [1.0, 1001.0, 1002.0, 4.0],
+    [1.0, 1007.0, 1008.0, 7.0],
+  ])
+
+  baseline = summary_of(["a", "b", "c"], rows).baseline(tolerance: 0.61)
+  expect baseline.predict([1.0, 1035.0, 1036.0]).strayed == ["b", "c"]
+  expect baseline.predict([1.0, 1004.0, 1006.0]).strayed.is_empty()
 }
 
 test "a total of many predictors is kept and broken like any other relation" (seed: u16) {
