@@ -270,6 +270,25 @@ pub fn Summary.merge(edit self, other: Summary) fails Problem {
   @rejected_rows += other.rejected_rows
 }
 
+// Why a fade was refused. It isn't among Problem's cases, so that a caller's match on a Problem
+// needn't know of it.
+pub data BadFactor {}
+
+BadFactor is Shown {
+  fn text(self) -> Text { "the factor must be more than 0 and at most 1" }
+}
+
+// Multiplies the weight of each row so far by the factor, which is more than 0 and at most 1. Later
+// rows keep the weights that they come with.
+pub fn Summary.fade(edit self, factor: F64) fails BadFactor {
+  claim succeeds == (factor > 0.0 and factor <= 1.0)
+  claim if fails or factor == 1.0 or old @accepted_rows == 0 { identical(self, old self) }
+  claim identical(self, Summary { ..old self, table: @table })
+
+  if not (0.0 < factor <= 1.0) { fail BadFactor {} }
+  if factor < 1.0 and @accepted_rows > 0 { @table.fade(factor) }
+}
+
 // How a summary is written as bytes or JSON, to be saved or sent to where the shards are merged.
 pub data Snapshot {
   predictors: List<Text>,

@@ -41,4 +41,5 @@ test "a problem says what was wrong" {
     == "the summaries differ in their predictors or their intercept"
   expect "{Problem.too_many_rows}" == "there would be more rows than an Int can count"
   expect "{Problem.out_of_range}" == "an estimate is too large for a float"
+  expect "{BadFactor {}}" == "the factor must be more than 0 and at most 1"
 }

@@ -196,6 +196,23 @@ simd fn rotate_in(edit cells: [F64], edit carries: [F64], edit values: [F64]) {
   }
 }
 
+// Multiplies the weight of every row by the factor, and so every cell by its root.
+//
+// A run of fades would round the same way each time, so what is rounded off the root and off each
+// product goes into the carries.
+pub fn Triangle.fade(edit self, factor: F64) {
+  claim @size == old @size
+
+  root = factor.sqrt()
+  root_carry = root.mul_add(-root, factor) / (2.0 * root)
+  for at, edit cell in @cells {
+    product = root * cell
+    lost = root.mul_add(cell, -product) + root_carry * cell + root * @carries[at]
+    cell = product + lost
+    @carries[at] = lost - (cell - product)
+  }
+}
+
 pub fn Triangle.column_length(self, column: Int, from_row: Int = 0) -> F64 {
   var length = 0.0
   for row in from_row..=column { length = length.hypot(@at(row, column)) }
