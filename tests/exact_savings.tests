@@ -3,7 +3,7 @@
 import random
 import rowfit { Baseline, Summary, Uncertainty }
 import ./helpers { Row, Samples, sample_names, summary_of }
-import ./model { ExactBaseline, accepted }
+import ./model { ExactBaseline, accepted, faded }
 
 // A number that is smaller than 1 may be off by as much as one of that size.
 fn expect_close(actual: F64, exact: F64, digits: Int) {
@@ -17,11 +17,20 @@ fn expect_error(actual: Uncertainty?, exact: F64?, digits: Int) {
   }
 }
 
-fn expect_exact_answers(baseline: Baseline, model: ExactBaseline, later: [Row], digits: Int) {
+// The later rows' summary is faded by `factor`.
+fn expect_exact_answers(
+  baseline: Baseline,
+  model: ExactBaseline,
+  later: [Row],
+  digits: Int,
+  factor: F64 = 1.0,
+) {
   // The period has its predictors in the other order.
   reversed = later.map(row => Row { ..row, values: row.values.reversed() })
-  comparison = baseline.compare(summary_of(model.names.reversed(), reversed))
-  exact = model.totals(accepted(later))
+  var period = summary_of(model.names.reversed(), reversed)
+  period.fade(factor)
+  comparison = baseline.compare(period)
+  exact = model.totals(faded(accepted(later), factor))
   expect_close(comparison.actual_total, exact.actual, digits)
   expect_close(comparison.expected_total, exact.expected, digits)
   expect_close(comparison.saving, exact.saving, digits)
@@ -84,6 +93,27 @@ fn offset_rows(edit rng: random.Rng, count: Size, offset: F64, saved: F64) -> Li
       weight: F64(rng.between(1, 31)),
     }
   })
+}
+
+test "a faded baseline and a faded period give the exact answers" (seed: u16) {
+  var rng = random.new(seed)
+  (first, second) = (offset_rows(edit rng, 8, 0.0, 0.0), offset_rows(edit rng, 4, 0.0, 100.0))
+  factor = F64(10).pow(-4.0 * rng.float())
+  var summary = summary_of(sample_names, first)
+  summary.fade(factor)
+  summary.merge(summary_of(sample_names, second))
+
+  tolerance = each(0.0, 0.9)
+  rows = faded(first, factor) + second
+  model = ExactBaseline { names: sample_names, rows, chosen: [0, 1, 2, 3], tolerance }
+  later = offset_rows(edit rng, 5, each(0.0, 1000.0), saved: 500.0)
+  expect_exact_answers(
+    summary.baseline(tolerance),
+    model,
+    later,
+    digits: 10,
+    factor: F64(10).pow(-4.0 * rng.float()),
+  )
 }
 
 // Summed in floats, the squares of the larger offsets would lose all of the variation.

@@ -5,7 +5,7 @@ import random
 import rowfit { Summary }
 import ./helpers { Row, add_as_batch, agrees, doubled, intercept }
 
-type Way = one_by_one | in_one_batch | as_shards | into_each_shard | saved_after_each
+type Way = one_by_one | in_one_batch | as_shards | into_each_shard | saved_after_each | faded
 
 const names: List<Text> = ["time", "elapsed", "constant"]
 
@@ -22,6 +22,10 @@ fn summarize(rows: [Row], way: Way) -> Summary {
     :saved_after_each => for row in rows {
       add(edit summary, row)
       summary = bytes.try_decode<Summary>(bytes.encode(summary)) else panic("it wasn't read back")
+    }
+    :faded => for row in rows {
+      summary.fade(0.999_999)
+      add(edit summary, row)
     }
   }
 

@@ -105,6 +105,11 @@ pub fn accepted(rows: [Row]) -> List<Row> {
   })
 }
 
+// Returns the rows as they would have come with the faded weights.
+pub fn faded(rows: [Row], factor: F64) -> List<Row> {
+  rows.map(row => Row { ..row, weight: factor * row.weight })
+}
+
 // Fits the predictors at the chosen positions. Nothing is rounded, so with no tolerance, only one
 // that is explained exactly is redundant. Each row is taken to have come `repeats` times.
 pub fn exact_fit(

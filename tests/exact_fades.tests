@@ -1,0 +1,109 @@
+// Compares faded summaries with least squares in exact fractions, on rows with the faded weights.
+
+import bytes
+import random
+import rowfit { Summary }
+import ./helpers {
+  Row, Sample, add_as_batch, agrees, expect_same_fit, line_rows, sample_names, summary_of,
+}
+import ./model { accepted, exact_fit, faded }
+
+type Tenths = Int where 1 <= it <= 10
+type Few = List<Sample> where it.size <= 4
+type Position = Int where 0 <= it < 4
+type Arrival = added | in_a_batch | merged_in | merged_into
+
+// Some rows arrive, and then the summary is faded. A shard is faded before it's merged as well.
+data Step { samples: Few, arrival: Arrival, shard_factor: Tenths, factor: Tenths, is_saved: Bool }
+
+type Steps = List<Step> where it.size <= 6
+
+// Returns the step's rows, with the weights that they arrived with.
+fn Step.arrive(self, edit summary: Summary) -> List<Row> {
+  rows = @samples.map(sample => sample.row())
+  match @arrival {
+    :added => for row in rows { _ = summary.add(row.values, row.response, row.weight) }
+    :in_a_batch => add_as_batch(edit summary, rows)
+    :merged_in | :merged_into => {
+      var shard = summary_of(sample_names, rows, summary.has_intercept)
+      shard.fade(F64(@shard_factor) / 10.0)
+      if @arrival == :merged_into { swap(edit summary, edit shard) }
+      summary.merge(shard)
+      return faded(rows, F64(@shard_factor) / 10.0)
+    }
+  }
+
+  rows
+}
+
+test "rows, merges and fades in any order give the exact fit of any subset" (
+  steps: Steps,
+  picks: List<Position>,
+  has_intercept: Bool,
+) {
+  var summary = Summary(sample_names, has_intercept), rows = List<Row>()
+  for step in steps {
+    rows = faded(rows + step.arrive(edit summary), F64(step.factor) / 10.0)
+    summary.fade(F64(step.factor) / 10.0)
+    if step.is_saved {
+      summary = bytes.try_decode<Summary>(bytes.encode(summary)) else panic("it wasn't read back")
+    }
+  }
+
+  expect summary.accepted_rows == accepted(rows).size
+  expect summary.rejected_rows == summary_of(sample_names, rows).rejected_rows
+
+  chosen = Set.of(picks.map(pick => Int(pick))).keys()
+  tolerance = each(0.0, 0.4567891)
+  fit = summary.fit_subset(chosen.map(at => sample_names[at]), tolerance)
+  exact = exact_fit(sample_names, rows, chosen, has_intercept, tolerance: tolerance)
+  expect_same_fit(fit, exact, digits: 10, floor: 1.0)
+}
+
+// The roots of these aren't floats, and the nearest ones would be off the same way every time.
+test "the factors of many fades multiply to the last digits" {
+  factor = each(F64(1).nextafter(0.0), 1.0 - 3e-15, 1.0 - 1e-9, 0.999_9)
+  count = 100_000
+  var summary = summary_of(["x"], line_rows)
+  for _ in 0..count { summary.fade(factor) }
+
+  exact = exact_fit(["x"], faded(line_rows, (F64(count) * factor.ln()).exp()), [0])
+  expect_same_fit(summary.fit(), exact, digits: 14)
+}
+
+fn timed_row(edit rng: random.Rng) -> Row {
+  elapsed = F64(rng.below(86_400))
+  Row { values: [rng.float(), 1.8e9 + elapsed, elapsed, 7.0], response: 20.0 }
+}
+
+// A fade that rounded each cell its own way would bend the relations that the next row keeps.
+test "many fades with no rows between them don't make up variation" {
+  (factor, count) = each((1.0 - 1e-15, 100_000), (1.0 - 1e-9, 100_000), (0.99, 50_000), (0.5, 900))
+  var rng = random.new(1)
+  var summary = summary_of(sample_names, List.filled_by(6, _ => timed_row(edit rng)))
+  for _ in 0..count { summary.fade(factor) }
+
+  row = timed_row(edit rng)
+  _ = summary.add(row.values, row.response, weight: factor.powi(count))
+  fit = summary.fit(tolerance: 0.0)
+  expect fit.redundant() == ["c", "d"] and fit.r_squared is none
+  expect summary.baseline().predict([0.5, 1.8e9 + 1e15, 1e15, 7.0]).strayed.is_empty()
+}
+
+// README.md warns of this. The older rows are no noisier here, and their weights fall all the same.
+test "intervals are too narrow if faded rows are only older" {
+  var rng = random.new(1), hits = 0
+  for _ in 0..400 {
+    var summary = Summary(["x"])
+    for _ in 0..5 * 365 {
+      x = rng.float()
+      summary.fade(0.99)
+      _ = summary.add([x], 10.0 + 2.0 * x + rng.normal())
+    }
+
+    range = summary.baseline().predict([1.0]).uncertainty else panic("it's withheld")
+    if range.low <= 12.0 <= range.high { hits += 1 }
+  }
+
+  expect 160 <= hits <= 240
+}
