@@ -208,8 +208,19 @@ pub fn Triangle.fade(edit self, factor: F64) {
   for at, edit cell in @cells {
     product = root * cell
     lost = root.mul_add(cell, -product) + root_carry * cell + root * @carries[at]
-    cell = product + lost
-    @carries[at] = lost - (cell - product)
+    faded = product + lost
+    @carries[at] = lost - (faded - product)
+
+    // A cell that is too small to have a carry can be rounded back to itself, and would stay for
+    // ever while the rest of its column faded.
+    is_stuck = faded == cell and cell.abs() < F64.smallest_normal()
+    cell = if is_stuck { cell.nextafter(0.0) } else { faded }
+  }
+
+  // A row whose diagonal has faded to 0 must be empty, but may still hold some of the later
+  // columns.
+  for column in 0..@size {
+    if @at(column, column) == 0.0 { @leave_out(column) }
   }
 }
 
