@@ -18,7 +18,7 @@ None.
 12. New rows that break an exact relation among a baseline's predictors by more than rounding always get the redundant one named. Rows that keep it never do, however far they lie from the baseline's. The limit on rule 10 applies here too. Another limit is that a gap is measured from the kept predictors alone. So if a relation involves one that was dropped, the other is named along with it, although the relation was kept, and a break between the two isn't named until it's ten times the baseline's gaps.
 13. Any fit can serve as a baseline. Rows that its summary takes later don't change it, and asking it changes no summary.
 14. A prediction or a saving has standard errors and intervals exactly when its baseline's fit has standard errors.
-15. A faded summary answers as if its rows had come with the faded weights.
+15. A faded summary answers as if its rows had come with the faded weights. The limit on this rule is that, with an intercept, fading stops when the root of the total weight is down to the row count times 2e-308. Rule 10 would fail further down, where a float loses the intercept before it loses a large constant.
 16. Fading changes neither row count.
 
 ## Other rules

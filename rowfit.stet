@@ -286,7 +286,18 @@ pub fn Summary.fade(edit self, factor: F64) fails BadFactor {
   claim identical(self, Summary { ..old self, table: @table })
 
   if not (0.0 < factor <= 1.0) { fail BadFactor {} }
-  if factor < 1.0 and @accepted_rows > 0 { @table.fade(factor) }
+  if @accepted_rows == 0 { return }
+
+  limited = max(factor, @least_factor())
+  if limited < 1.0 { @table.fade(limited) }
+}
+
+// Returns the factor below which rounding would begin to hide the intercept, and a constant could
+// then take its place. The intercept's cell is the root of the total weight. Rows that have come
+// down that far are much lighter than any weight that a float holds, so they needn't fade further.
+fn Summary.least_factor(self) -> F64 {
+  if not @has_intercept { return 0.0 }
+  (F64(@accepted_rows) * F64.smallest_normal() / @table.at(0, 0)).powi(2)
 }
 
 // How a summary is written as bytes or JSON, to be saved or sent to where the shards are merged.

@@ -3,7 +3,9 @@
 import bytes
 import json
 import rowfit { Summary }
-import ./helpers { agrees, coefficient, rows_of, summary_of }
+import ./helpers {
+  Row, agrees, coefficient, doubled, expect_same_fit, line_rows, rows_of, summary_of,
+}
 
 fn expect_to_read_back(summary: Summary) {
   saved = bytes.encode(summary)
@@ -60,4 +62,68 @@ test "a predictor that stays at 0 keeps its coefficient, until its rows have fad
     if at == 13_750 { expect summary.fit() fails :out_of_range }
     if at >= 14_500 { expect summary.fit().redundant() == ["night"] }
   }
+}
+
+// The line, beside a constant and a predictor that it explains.
+fn plant(doublings: Size = 0) -> Summary {
+  rows = line_rows.map(row => {
+    Row { ..row, values: [1e6, row.values[0], 1.8 * row.values[0] + 32.0] }
+  })
+
+  doubled(summary_of(["setpoint", "celsius", "fahrenheit"], rows), doublings)
+}
+
+test "weights that are too small for a float still give the size of the residuals" {
+  var summary = plant()
+  for _ in 0..2 { summary.fade(1e-300) }
+  expect summary.fit().residual_standard_error is some(error)
+    and agrees(error, 1e-300 * F64(0.8 / 3.0).sqrt(), 13)
+}
+
+test "with an intercept, a summary that only ever fades keeps its fit and its relations" {
+  (factor, count) = each((5e-324, 3), (1e-300, 5), (0.5, 3000), (0.99, 150_000))
+  var summary = plant(each(0, 50))
+  before = summary.fit()
+  for _ in 0..count { summary.fade(factor) }
+  expect_to_read_back(summary)
+
+  baseline = summary.baseline(each(0.0, rowfit.default_tolerance))
+  expect baseline.fit.residual_standard_error is some(error) and error < 1e-299
+  expect_same_fit(
+    baseline.fit,
+    rowfit.Fit {
+      ..before,
+      residual_sum_of_squares: 0.0,
+      residual_standard_error: baseline.fit.residual_standard_error,
+    },
+    digits: 12,
+  )
+
+  expect baseline.predict([1e6, 5.0, 41.0]).strayed.is_empty()
+  expect baseline.predict([1e6, 5.0, 41.001]).strayed == ["fahrenheit"]
+
+  comparison = plant().baseline().compare(summary)
+  expect comparison.actual_total == 0.0 and comparison.strayed.is_empty()
+
+  // Nothing is worn away by the fades that follow.
+  settled = bytes.encode(summary)
+  summary.fade(factor)
+  expect bytes.encode(summary) == settled
+}
+
+test "rows that have faded away count for nothing beside the lightest new ones" {
+  var summary = summary_of(["x"], rows_of([[0.0, 1e9], [100.0, -1e9]]), each(true, false))
+  for _ in 0..3 { summary.fade(1e-300) }
+  for row in line_rows { _ = summary.add(row.values, row.response, weight: 5e-324) }
+  fresh = summary_of(["x"], line_rows, summary.has_intercept)
+  expect agrees(coefficient(summary.fit(), "x"), coefficient(fresh.fit(), "x"), 14)
+  expect summary.accepted_rows == 7
+}
+
+test "without an intercept, rows that have faded away count as zeros" {
+  (factor, count) = each((1e-300, 3), (0.9, 15_000))
+  var summary = summary_of(["x"], line_rows, has_intercept: false)
+  for _ in 0..count { summary.fade(factor) }
+  zeros = List.filled(5, Row { values: [0.0], response: 0.0 })
+  expect summary.fit() == summary_of(["x"], zeros, has_intercept: false).fit()
 }
