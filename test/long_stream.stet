@@ -3,4 +3,5 @@ import ./support/repeating { check_stream }
 fn main() {
   check_stream(2_000_000, :in_batches)
   check_stream(1_000_000, :one_by_one)
+  check_stream(1_000_000, :fading)
 }
