@@ -127,3 +127,15 @@ test "without an intercept, rows that have faded away count as zeros" {
   zeros = List.filled(5, Row { values: [0.0], response: 0.0 })
   expect summary.fit() == summary_of(["x"], zeros, has_intercept: false).fit()
 }
+
+// With many more fades than this for each row, it's a limit on rule 10 in NOTES.md.
+test "a constant that is too small for a float's full digits stays redundant as it fades" {
+  constant = each(1.3e-305, 1.3e-310, 1.3e-318, 5e-324)
+  factor = each(0.5, 0.99, 0.999_999, 1.0 - 1e-15)
+  var summary = Summary(["constant", "x"])
+  for at in 0..30 {
+    for _ in 0..10 { summary.fade(factor) }
+    _ = summary.add([constant, F64(at)], F64(at % 7))
+    expect summary.fit(tolerance: 0.0).redundant().has("constant")
+  }
+}
