@@ -1,5 +1,5 @@
 # rowfit
-Fits a linear model to a stream of weighted rows, without keeping them. Each row is folded into a small triangular table by Givens rotations, which avoid the precision loss of summing squares. At any moment you can ask for the coefficients, standard errors and fit of any subset of the predictors, and summaries of separate shards can be merged. A fit can also serve as a baseline, to predict new rows and to measure what a later period saved.
+Fits a linear model to a stream of weighted rows, without keeping them. Each row is folded into a small triangular table by Givens rotations, which avoid the precision loss of summing squares. At any moment you can ask for the coefficients, standard errors and fit of any subset of the predictors, and summaries of separate shards can be merged. Earlier rows can be faded, so that they count for less. A fit can also serve as a baseline, to predict new rows and to measure what a later period saved.
 
 Add it to a Stet project with `stet add PATH/TO/THIS/FOLDER stats/rowfit`. Then this program
 
@@ -43,12 +43,13 @@ demo/main.stet explains a plant's energy use from a dozen factors, in four shard
 | `add(values, response, weight: 1.0)` | Adds a row, and returns `:accepted`, `:rejected(flaw)` or `:weightless`. |
 | `add_batch(values, responses, weights: none)` | Adds many rows, whose values come one row after another. Give it thousands at a time. |
 | `merge(other)` | Takes in a summary with the same predictors, in the same order. |
+| `fade(factor)` | Multiplies the weight of each row so far by a factor that is more than 0 and at most 1. |
 | `fit(tolerance: 1e-9)` | Fits all of the predictors. |
 | `fit_subset(names, tolerance: 1e-9)` | Fits the chosen ones, in the order given. |
 | `accepted_rows`, `rejected_rows` | The counts so far. |
 | `bytes.encode(summary)`, `json.encode(summary)` | Write a summary, to save it or send it to another machine. The same modules read it back. |
 
-One of these calls that can't be done fails with a `Problem`, such as `:unknown_predictor(name)` or `:wrong_size(…)`.
+One of these calls that can't be done fails with a `Problem`, such as `:unknown_predictor(name)` or `:wrong_size(…)`. Only `fade` fails with a `BadFactor` instead, if its factor is out of range or missing.
 
 A `Fit` has an `intercept`, a list of `terms`, `degrees_of_freedom`, `residual_sum_of_squares`, `residual_standard_error` and `r_squared`. `fit.redundant()` names the redundant predictors. `fit.estimate(name)` returns a predictor's `coefficient` and `standard_error`, or none if it's redundant.
 
@@ -62,6 +63,42 @@ A `Fit` has an `intercept`, a list of `terms`, `degrees_of_freedom`, `residual_s
 - **A summary that was written without `carries`,** by an early build, keeps that build's rounding error, and gets no larger allowance. If its weights were a billion times apart or so, that error can exceed the allowance, and a constant predictor then gets a coefficient, or seems to stray. Rebuild such a summary from its rows, or leave that predictor out with `fit_subset`.
 
 With a dozen predictors, a billion rows took 140 seconds in batches on one core, and 530 one at a time. The demo took 40 seconds for them on four cores, in 10 MB. For p predictors, memory and the time for a row grow as p², and the time for a fit as p³.
+
+## Fading earlier rows
+```stet
+import stats/rowfit { Summary }
+
+fn main() {
+  var summary = Summary(["tonnes"])
+  for (tonnes, energy) in [(0.0, 10.0), (1.0, 12.0), (2.0, 15.0), (3.0, 16.0), (4.0, 19.0)] {
+    _ = summary.add([tonnes], energy)
+  }
+
+  // That meter turns out to have had twice the error of the new one, so four times the variance.
+  summary.fade(0.25)
+  _ = summary.add([5.0], 18.0)
+  _ = summary.add([6.0], 19.0)
+
+  if summary.fit().estimate("tonnes") is some(estimate) and estimate.standard_error is some(error) {
+    Console.print("{estimate.coefficient.to_fixed(2)} ± {error.to_fixed(2)} kWh a tonne")
+  }
+}
+```
+
+prints
+
+```text
+1.37 ± 0.20 kWh a tonne
+```
+
+You can fade at any moment, and again later: the factors multiply. Rows that are added or merged in later keep the weights that they come with. Fits, baselines that are made afterwards and a period's totals all use the faded weights. Both row counts stay as they are, so a faded row is still one row in the degrees of freedom.
+
+- **Standard errors take a faded row to be a noisier one.** If it's only older, they come out too small, and so do intervals. With weights falling by 1% a day for five years, 95% intervals held the truth about half the time. A faded baseline's gaps shrink in the same way, so a predictor that a loose tolerance dropped is sooner named as strayed.
+- **The lower limit applies to faded weights,** and enough fades can reach it. A predictor that has been 0 ever since some early rows gets an ever larger standard error. Once those rows have faded by about 1e-616, which is 140,000 fades of 1%, that's too large for a float, and a fit that includes the predictor fails with `:out_of_range`. Some thousands of such fades later, it's named redundant. Leave it out with `fit_subset`.
+- **Below that limit, each fade loses more digits.** So if a constant is that small, and there are a hundred or so fades for each row, it can get a coefficient.
+- **A summary that takes no more rows** keeps its coefficients and their standard errors if it has an intercept, because fading stops when the root of its total weight is down to the row count times 2e-308. Values that are far smaller than 1 have lost digits by then. Without an intercept, all of its values lose their digits at the lower limit, and end as zeros.
+
+With a dozen predictors, a fade takes about 0.2 microseconds, which is less than adding a row. It grows as p².
 
 ## Measuring a saving
 ```stet
@@ -126,6 +163,7 @@ These hold for every call that returns.
 - A row is refused only if it's the wrong size or the counts would overflow. Otherwise one with a missing or infinite value adds 1 to the rejection count and changes nothing else, and one with a positive weight and values within the limit is counted as accepted, once.
 - A batch's rows are counted by the same rules, each with its own values and weight. A batch with no accepted row changes only the rejection count.
 - A merge adds up both counts. It's refused only if the models differ or the counts would overflow.
+- A fade is refused exactly if its factor isn't more than 0 and at most 1. It never changes either row count, the predictors or whether there's an intercept. It changes nothing at all if it's refused, if the factor is 1 or if there are no accepted rows.
 - An `add`, `add_batch` or `merge` that fails gives the problem for its cause, and leaves the summary as it was.
 - A fit is refused exactly if a chosen name is repeated or unknown, which the problem then gives, or with `:out_of_range` if a coefficient or a standard error came out as infinite or NaN. So those in a fit are always finite. That they only overflow when the true value is too large is only tested.
 - A fit has one term for each chosen predictor, in order. `redundant()` names exactly those that have no coefficient. `estimate(name)` gives the estimate of a term with that name, and fails only if there's none.
@@ -139,7 +177,7 @@ These hold for every call that returns.
 - Only redundant predictors are named as strayed. Which of them are, and in what order, is only tested.
 
 ## What's only tested
-None of the arithmetic is proved: what an accepted row or a merge does to the table, the values in a fit, a prediction or a saving, and which predictors are found redundant or strayed.
+None of the arithmetic is proved: what an accepted row, a merge or a fade does to the table, the values in a fit, a prediction or a saving, and which predictors are found redundant or strayed.
 - Fits of generated rows, in any subset and from merged shards, are compared with least squares in exact fractions. So are summaries that were merged up to 2^58 rows. Longley's data gives NIST's certified values to 10 digits, and models of up to 130 predictors give the fit that is worked out by hand.
 - Which predictors are redundant is compared with the rule in exact fractions, at six tolerances, and is the same after offsets of up to ten million are added. One that is explained exactly is tried with offsets of up to 2^52, in units down to the smallest float, and after merges that repeat the rows up to 2^54 times.
 - The default tolerance and the allowance for rounding are tried from just above and just below, the second both for predictors and for R squared. With a tolerance of 0, variation of a trillionth is still found after the rows have been repeated up to 2^55 times.
@@ -147,7 +185,9 @@ None of the arithmetic is proved: what an accepted row or a merge does to the ta
 - Generated floats of any size give no NaN, no negative standard error and no R squared outside 0 to 1.
 - Batches of up to 100,000 rows are compared with adding their rows one by one. Bad rows among good ones don't change a fit's last bit.
 - A summary that was written is accepted when it's read, and has the same fit, also after more rows. There is no checksum, so a number that was changed to another plausible one isn't noticed.
-- Over a long stream, the coefficients, standard errors, residuals and R squared don't drift, and a redundant predictor is still found. test/long_stream.stet tries millions of rows, and slow/billion_rows.stet a billion. Both also try the stream as a period and as a baseline.
+- Generated mixes of rows, batches, merges, fades and saves are compared with exact fractions on rows with the faded weights, and so are faded baselines and periods. The factors of 100,000 fades multiply to 14 digits, and such a run doesn't make up variation.
+- A faded summary of any floats is accepted when it's read. Fading one predictor, or all of the rows, below what a float holds is tried both in large steps and in small ones.
+- Over a long stream, the coefficients, standard errors, residuals and R squared don't drift, and a redundant predictor is still found. test/long_stream.stet tries millions of rows, and slow/billion_rows.stet a billion. Both also try it with a fade before each row, as a period and as a baseline.
 - Predictions, totals, savings, their standard errors and what has strayed are compared with exact fractions, for any subset of merged shards at three tolerances, and with offsets of up to 1e12. An offset costs about as many digits as it has more than the variation.
 - Rows that keep an exact relation are tried at up to 1e200 times the baseline's spread, in units down to the smallest float, with weights up to 1e14 apart, and with the rows repeated up to 2^50 times. Breaks of a ten-billionth are found, and the allowance is tried from just above and just below.
 - Student's multiplier is compared to 11 digits with 60 values from mpmath, at up to 2^63 − 1 degrees of freedom. It's also put back into the distribution's finite sum, at every count up to 1,200.
