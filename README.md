@@ -158,23 +158,26 @@ An `Uncertainty` has a `standard_error`, and an interval from `low` to `high`. I
 With a dozen predictors, a prediction takes about 9 microseconds and a comparison about 50, however many rows there were. They grow as p² and at most p³: with 1,000 predictors, they took 0.05 and 10 seconds.
 
 ## What's proved
-These hold for every call that returns.
-- A new summary has the given predictors and intercept, no rows and a table of zeros. It's refused only if a name is repeated, and the problem gives that name.
-- A row is refused only if it's the wrong size or the counts would overflow. Otherwise one with a missing or infinite value adds 1 to the rejection count and changes nothing else, and one with a positive weight and values within the limit is counted as accepted, once.
+The proofs cover which calls fail, how rows are counted and what an answer contains. They don't show that any coefficient, standard error, prediction or saving is right, and they don't rule out a panic.
+- A new summary has the given predictors and intercept, no rows and a table of zeros. Making one fails only if a name is repeated, and the problem gives that name.
+- `add` fails only if the row is the wrong size or the counts would overflow. Otherwise a row with a missing or infinite value adds 1 to the rejection count and changes nothing else. One with a positive weight and values within the upper limit is counted as accepted, once.
 - A batch's rows are counted by the same rules, each with its own values and weight. A batch with no accepted row changes only the rejection count.
-- A merge adds up both counts. It's refused only if the models differ or the counts would overflow.
-- A fade is refused exactly if its factor isn't more than 0 and at most 1. It never changes either row count, the predictors or whether there's an intercept. It changes nothing at all if it's refused, if the factor is 1 or if there are no accepted rows.
+- A merge adds up both counts. It fails only if the summaries differ in their predictors or intercept, or the counts would overflow.
+- A fade fails exactly if its factor isn't more than 0 and at most 1. It never changes either row count, the predictors or whether there's an intercept. It changes nothing at all if it fails, if the factor is 1 or if there are no accepted rows.
 - An `add`, `add_batch` or `merge` that fails gives the problem for its cause, and leaves the summary as it was.
-- A fit is refused exactly if a chosen name is repeated or unknown, which the problem then gives, or with `:out_of_range` if a coefficient or a standard error came out as infinite or NaN. So those in a fit are always finite. That they only overflow when the true value is too large is only tested.
-- A fit has one term for each chosen predictor, in order. `redundant()` names exactly those that have no coefficient. `estimate(name)` gives the estimate of a term with that name, and fails only if there's none.
+- A fit fails if a chosen name is repeated or unknown, and the problem gives that name. Its coefficients and their standard errors are finite, because that's checked on every call, and it fails with `:out_of_range` if one isn't. Nothing else makes it fail.
+- A fit has one term for each chosen predictor, in order. `redundant()` names exactly those that have no coefficient. `estimate(name)` gives the estimate of the term with that name, and fails only if there's no such term.
 - The degrees of freedom are the accepted rows less the fitted coefficients. They're never negative, because a fit stops keeping predictors once it has a coefficient for each row.
 - Every coefficient in a fit has a standard error if there are more accepted rows than fitted coefficients, and otherwise none has.
-- A summary is written with its own predictors, intercept, counts and table, and one that is read has those that it was given. It's refused exactly if a name is repeated, a count is negative or too large, or the table has the wrong shape, a number that is too large or not finite, or more rows in use than were accepted. This proof stops at the `Snapshot`, so its bytes and JSON are only tested.
+- Saving hands a summary's predictors, intercept, counts and table to the encoder unchanged, and reading takes them from the decoder unchanged. The bytes and JSON in between are only tested, and so is the rule that a summary that you saved can always be read back.
+- Reading refuses a summary exactly if a name is repeated, a count is negative or too large, or the table is malformed. That means the wrong shape, a negative diagonal, a number that is too large or not finite, or more rows in use than were accepted.
 - The size of the table depends only on the number of predictors and on whether there's an intercept.
 - A baseline can be made exactly when its fit can, and its `fit` is that very fit.
-- A row is only predicted if it has the right size, finite values and a positive, finite weight. A period is only compared if it has an intercept, each of the fit's predictors and an accepted row. Both need a level in range and a baseline with an accepted row. A refusal gives a cause that is true, and only `:out_of_range` can refuse a question that meets all of those. That it does so only when the true answer is too large is only tested.
-- Every number in a prediction or a comparison is finite, because that's checked on every call. They have standard errors and intervals exactly when the fit has a residual standard error.
-- Only redundant predictors are named as strayed. Which of them are, and in what order, is only tested.
+- `predict` needs a row of the right size, with finite values and a positive, finite weight. `compare` needs a period with an intercept, each of the fit's predictors and an accepted row. Both need a level in range, and a baseline with an accepted row. Without one of those the call fails, and gives a true cause. With all of them, it can only fail with `:out_of_range`.
+- Every number in a prediction or a comparison is finite, because that's checked on every call. They have standard errors and intervals exactly when the fit has standard errors.
+- Only redundant predictors are named as strayed. That one which has strayed is named is only tested, and so is their order.
+
+For fits, predictions and comparisons alike, it's only tested that `:out_of_range` means that the true answer is too large for a float.
 
 ## What's only tested
 None of the arithmetic is proved: what an accepted row, a merge or a fade does to the table, the values in a fit, a prediction or a saving, and which predictors are found redundant or strayed.
