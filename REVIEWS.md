@@ -30,3 +30,26 @@ README.md or NOTES.md names each of these gaps, and I saw each. They could still
 - **Intervals are too narrow if faded rows are only older.** They held the truth in 514 of 1,000 runs of five years at 1% a day, as README.md warns.
 - **A damaged count or a repeated shard goes unnoticed.** The line's slope has a standard error of 0.163. It's 0.0127 if the saved count of 5 is changed to 500, and 0.1 if the line is merged twice.
 - **A constant below 1e-308 can get a coefficient.** One of 1.3e-318, with 1,000 fades of 0.999999 before each of 30 rows, got −3e20 for responses near 1e-300. It's the second open question in NOTES.md, and no real meter is likely to meet it.
+
+## 2027-01-07, at c6a21be
+The code hasn't changed since the review above, so its bugs and gaps still stand. I looked elsewhere, from a separate program that took the package by `stet add`. The bug below is the only one that I found.
+- **Saved summaries:** ones written by the builds at e4da7da and c5b7d52, which have no `carries`, and today's cut short at every byte, written twice and with each bit flipped. All of the cut and doubled ones were refused, and none caused a panic or a NaN.
+- **Hard fits,** against least squares in 120 digits or more: polynomials up to degree 10 and in Unix time, start and end times, rounded unit conversions, hour and weekday flags, 30 lags, fill values of 1e37, and rows with weights up to 1e24. I also tried 1,500 random subsets of merged shards with exact relations, each compared with a period. They agreed, within the rounding that README.md describes.
+- **Intervals:** 3.3 million pairs of a level and up to 1,100 degrees of freedom gave no panic. I checked 6,600 of the multipliers, and they were right to 12 digits.
+- **Size and speed:** a billion rows of weight 0.3 were right. Constant, repeated and periodic rows are no slower than random ones, with up to 150 predictors. Adding rows is 3 to 12 times slower once a predictor's only nonzero rows have faded by 1e-290 to 1e-310, and is fast again further down. README.md's three examples print what it says.
+
+### Bug
+1. **A constant gets a coefficient in a summary that the first build saved, although all of its weights are equal.** It only matters if someone has kept a summary from before 130bf08. Those that c5b7d52 wrote were right.
+   - Input: the build at e4da7da adds 100,000 rows with `add`, each of weight 0.3. For `at` in `0..100_000`, `tonnes` is `at % 5`, `setpoint` is 20, and the response is `250 + 12 tonnes + 10 (at % 2)`. Read what it saves with today's package, and call `fit()`. Its bytes do the same as its JSON, which is:
+     ```json
+     {"predictors":["tonnes","setpoint"],"has_intercept":true,"accepted_rows":100000,"rejected_rows":0,"cells":[173.20508075681587,346.41016151391835,3464.1016151391796,48324.21753119235,244.9489742783167,-6.691213818950893e-14,2939.3876913397826,2.4858751246902848e-9,-0.006215284810581106,866.0254037621363]}
+     ```
+   - Right answer: `setpoint` is redundant, and the intercept is 255 ± 0.0274 (rules 4 and 10). The build that saved it says so, and so does today's from the same rows. A prediction at (2, 19) should be 279, with `setpoint` strayed.
+   - It gave `setpoint` **−2,500,240** ± 1.1e9 and an intercept of **50,005,058** ± 2.2e10, even at a tolerance of 0.001. The prediction was **2,500,519** ± 1.1e9, with nothing strayed. Used as a period, against a baseline of its first 1,000 rows, it has `setpoint` strayed although that never moved.
+   - The owner has settled that such a summary gets no larger allowance. But README.md and rule 10 only warn of weights "a billion times apart", so a user with equal weights would keep the summary and not rebuild it. Of 26 equal weights that I tried, 12 did this: 0.01, 0.04, 0.1, 1/9, 0.2, 0.3, 1/3, 0.4, 0.6, 0.7, 0.8 and 0.9. No whole number did.
+
+### For the owner to decide
+README.md or NOTES.md names each of these gaps, and I saw each. They aren't in the list above.
+- **A missing value in a predictor that the baseline doesn't use shrinks a saving.** The baseline is the ticket's line. A period of `x` and `humidity` takes (1, 5, 11) of weight 30 and (3, 7, 15) of weight 20, and the saving is 68. With the second humidity missing, it's 36. Only the period's `rejected_rows` shows that a row was left out, and the comparison doesn't.
+- **Errors that run on from day to day show savings that aren't there.** I compared one year of daily rows with the next, with no true saving. When each day's error had a correlation of 0.8 with the last, the 95% interval left out 0 in 512 of 1,000 runs. With independent errors it did in 44. README.md warns of this, but not of its size.
+- **Most damage to a saved summary is read without complaint.** Of the 2,952 one-bit changes to the bytes of a summary with four predictors, 2,620 were accepted. The owner has settled that there is no checksum.
