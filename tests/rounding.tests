@@ -3,7 +3,10 @@
 import bytes
 import random
 import rowfit { Summary }
-import ./helpers { agrees, coefficient, doubled, expect_same_fit, rows_of, summary_of }
+import ./helpers {
+  Row, agrees, coefficient, doubled, expect_same_fit, rounds_to, rows_of, standard_error,
+  summary_of,
+}
 import ./model { exact_fit }
 
 // As NOTES.md gives it, for columns whose lengths add up to 1.
@@ -182,4 +185,15 @@ test "variation that is too small for a float's full digits is still fitted" {
   (unit, digits) = each((1e-310, 12), (1e-320, 2))
   rows = rows_of([[0.0, 0.0], [unit, 2.0 * unit], [2.0 * unit, unit], [3.0 * unit, 3.0 * unit]])
   expect agrees(coefficient(summary_of(["a"], rows).fit(), "a"), 0.8, digits)
+}
+
+test "without an intercept, an exact multiple of a tiny predictor is redundant" {
+  (unit, weight) = (F64(1).ldexp(-1000), each(1e-36, 1e-30))
+  rows = [(1.0, 10.0), (2.0, 12.0), (3.0, 15.0), (5.0, 16.0), (7.0, 19.0)].map(((u, v)) => {
+    Row { values: [u * unit, 3.0 * u * unit], response: v * unit, weight }
+  })
+
+  fit = summary_of(["a", "b"], rows, has_intercept: false).fit()
+  expect fit.redundant() == ["b"]
+  expect rounds_to(coefficient(fit, "a"), "3.32") and rounds_to(standard_error(fit, "a"), "0.577")
 }
