@@ -197,3 +197,32 @@ test "without an intercept, an exact multiple of a tiny predictor is redundant" 
   expect fit.redundant() == ["b"]
   expect rounds_to(coefficient(fit, "a"), "3.32") and rounds_to(standard_error(fit, "a"), "0.577")
 }
+
+// The root of a weight takes these values down to the smallest float, where few digits are left.
+type TinyExponent = Int where -1074 <= it <= -1000
+type Lightness = Int where 0 <= it <= 500
+
+test "what is explained exactly is redundant at any weight, with or without an intercept" (
+  seed: u16,
+  exponents: [TinyExponent; 2],
+  lightness: Lightness,
+  has_intercept: Bool,
+) {
+  var rng = random.new(seed), summary = Summary(["x", "a", "multiple", "total"], has_intercept)
+  units = exponents.map(exponent => F64(1).ldexp(exponent + lightness))
+  for at in 0..rng.between(5, 50) {
+    (x, a) = (F64(1_000_000 * (at % 2) + rng.below(1000)), F64(1_000_000 * (at % 3)))
+    values = [x * units[0], a * units[0], 3.0 * a * units[1], (x - 7.0 * a) * units[1]]
+    _ = summary.add(values, rng.float() * units[0], (1.0 + rng.float()).ldexp(-2 * lightness))
+  }
+
+  expect summary.fit(tolerance: each(0.0, rowfit.default_tolerance)).redundant()
+    == ["multiple", "total"]
+}
+
+test "without an intercept, the first predictor that isn't 0 is kept, however tiny it is" {
+  unit = each(5e-324, 2e-323, 1e-322, 1e-320)
+  rows = rows_of([1.0, 2.0, 5.0].map(a => [0.0, a * unit, 3.0 * a * unit, a * unit]))
+  summary = summary_of(["zero", "a", "b"], rows, has_intercept: false)
+  expect summary.fit().redundant() == ["zero", "b"]
+}
