@@ -2,7 +2,6 @@
 
 ## Open questions
 - **Should a predictor whose rows have all but faded away be named redundant sooner?** Say that it has been 0 ever since some early rows. After about 140,000 fades of 1%, its true standard error is too large for a float. So by rule 15, a fit that includes it fails with `out_of_range`, for some thousands of fades, until it's small enough to be redundant. Dropping it sooner would take a cut-off that the ticket doesn't give.
-- **Is the second limit on rule 10 acceptable?** A float below 2e-308 has no room for what a fade rounds off it. Covering that would take more in the saved form, or a larger allowance for summaries that were never faded, and both were to stay as they are.
 
 ## Rules that must always hold
 1. The coefficients, standard errors and fit of any subset are those of weighted least squares on the accepted rows, even where summing squares would have lost them.
@@ -14,7 +13,7 @@
 7. A call that fails leaves the summary as it was.
 8. Rounding error doesn't build up with the rows, whatever their weights, and however often a summary is merged, faded, or saved and read back.
 9. With an intercept, adding a constant to a predictor doesn't change which predictors are named redundant, unless the constant is so large that rounding hides what was unexplained.
-10. A predictor that the intercept and earlier ones explain exactly is named redundant at any tolerance, with any offset, and after any number of rows and merges. One limit on this rule is a summary that was written without `carries`. It gets no larger allowance for rounding, so if its weights were a billion times apart, a constant predictor in it can get a coefficient. The second is a predictor whose weighted values are below about 1e-308, in a summary with a hundred or so fades for each row.
+10. A predictor that earlier ones explain exactly is named redundant, with or without an intercept, at any tolerance, with any offset, and after any number of rows and merges. One limit on this rule is a summary that was written without `carries`. It gets no larger allowance for rounding, so if its weights were a billion times apart, a constant predictor in it can get a coefficient. The second is a predictor whose weighted values are below about 1e-308, in a summary with a hundred or so fades for each row.
 11. Predictions, savings and their standard errors are those of weighted least squares, with any offset, even where summing squares would have lost them.
 12. New rows that break an exact relation among a baseline's predictors by more than rounding always get the redundant one named. Rows that keep it never do, however far they lie from the baseline's. The limits on rule 10 apply here too. Another limit is that a gap is measured from the kept predictors alone. So if a relation involves one that was dropped, the other is named along with it, although the relation was kept, and a break between the two isn't named until it's ten times the baseline's gaps.
 13. Any fit can serve as a baseline. Rows that its summary takes later don't change it, and asking it changes no summary.
@@ -36,7 +35,7 @@
 - R squared is about the weighted mean, or about 0 if there's no intercept. It's none if the response doesn't vary.
 - A fit fails with `out_of_range` if a coefficient or a standard error is too large for a float. A residual sum of squares that is too large is infinite.
 - A tolerance is at least 0 and less than 1. Rounding error is allowed for as well, at about 1e-15 times the root of the row count, of the lengths about zero of the columns involved. That stops growing at 4,096 rows, where it's 6e-14. R squared is none if the response varies by no more than that share of its own length.
-- With an intercept, a predictor's length counts in that allowance as at least the row count times 2e-308, since smaller floats are rounded more coarsely. Rule 10 would fail for such values otherwise.
+- A predictor's length counts in that allowance as at least the row count times 2e-308, since smaller floats are rounded more coarsely. Rule 10 would fail for such values otherwise. Without an intercept, that doesn't apply to the first predictor that isn't 0, since nothing could explain it.
 - Batches and merges can change a fit's last digits, since rows are then rounded in another order.
 - A shard that is merged twice counts twice.
 - A written summary has `carries`: what was rounded off each cell. One without them is read too. A build that doesn't know them skips them in JSON, but refuses them in bytes.

@@ -92,10 +92,11 @@ fn System.is_explained(self, column: Int, tolerance: F64) -> Bool {
 // Returns the length that a column's rounding error is a share of.
 //
 // A smaller value is rounded as coarsely as the smallest normal float, and no carry can hold what
-// each row loses. Measured about the mean, that error would pass for a constant's variation.
+// each row loses. That error would pass for a part that the earlier columns don't explain. Until
+// one of those is kept, nothing is explained, and any length is real.
 fn System.rounded_length(self, column: Int) -> F64 {
   scale = @scales[column]
-  if not @has_intercept { return scale.length }
+  if not @is_fitted.has(true) { return scale.length }
   max(scale.length, (F64(@rows) * F64.smallest_normal()).ldexp(-scale.exponent))
 }
 
