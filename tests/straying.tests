@@ -56,9 +56,11 @@ test "the names come in the fit's order, and not the period's" {
 }
 
 // b is given as 1000 + 4 a, and has gaps of 3 in size.
-fn loose(doublings: Size) -> Baseline {
+fn loose(doublings: Size, factor: F64 = 1.0) -> Baseline {
   rows = rows_of([[-1.0, 993.0, 1.0], [-1.0, 999.0, 2.0], [1.0, 1001.0, 4.0], [1.0, 1007.0, 7.0]])
-  doubled(summary_of(["a", "b"], rows), doublings).baseline(tolerance: 0.61)
+  var summary = doubled(summary_of(["a", "b"], rows), doublings)
+  summary.fade(factor)
+  summary.baseline(tolerance: 0.61)
 }
 
 test "a row's weighted gap may be ten times the baseline's, and no more" {
@@ -111,4 +113,39 @@ test "variation that rounding hid doesn't stray until it's ten times as large" {
   expect baseline.fit.redundant() == ["time"]
   expect baseline.predict([1.8e9 + 9e-4]).strayed.is_empty()
   expect baseline.predict([1.8e9 + 2e-3]).strayed == ["time"]
+}
+
+fn temperatures(at: Int) -> List<F64> {
+  celsius = 10.0 + F64(at % 100) / 7.0
+  [celsius, 1.8 * celsius + 32.0].map(value => (value * 1e9).round() / 1e9)
+}
+
+test "a faded baseline names none of the readings that it was made from" {
+  var summary = Summary(["celsius", "fahrenheit"])
+  for at in 0..50_000 {
+    summary.fade(0.99)
+    _ = summary.add(temperatures(at), F64(100 + at % 3))
+  }
+
+  baseline = summary.baseline()
+  expect baseline.fit.redundant() == ["fahrenheit"]
+  for at in 0..100 { expect baseline.predict(temperatures(at)).strayed.is_empty() }
+  expect baseline.predict([20.0, 68.001]).strayed == ["fahrenheit"]
+}
+
+test "fading a baseline doesn't narrow the gaps that it allows" {
+  baseline = loose(0, factor: 0.0001)
+  for b in [1007.0, 1033.0, 1034.0] { expect baseline.predict([1.0, b]).strayed.is_empty() }
+  expect baseline.predict([1.0, 1035.0]).strayed == ["b"]
+}
+
+test "a period's gaps count by their weights" {
+  (far, near, has_strayed) = each((9.0, 1.0, true), (1.0, 9.0, false))
+  rows = [
+    Row { values: [1.0, 1044.0], response: 5.0, weight: far },
+    Row { values: [1.0, 1004.0], response: 5.0, weight: near },
+  ]
+
+  strayed = loose(0, factor: 0.0001).compare(summary_of(["a", "b"], rows)).strayed
+  expect strayed.has("b") == has_strayed and not strayed.has("a")
 }
