@@ -195,16 +195,18 @@ pub fn ExactBaseline.totals(self, period: [Row]) -> ExactTotals {
       sweep(edit sums, column)
       kept.push(column)
     } else {
-      usual = @mean_squared_gap(@rows, sums, kept, column)
-      if not @mean_squared_gap(period, sums, kept, column).is_at_most(exactly(100.0).times(usual)) {
+      limit = exactly(100.0).times(@squared_gaps(@rows, sums, kept, column))
+      gaps = @squared_gaps(period, sums, kept, column)
+      is_near_by_rows = gaps.over(count_of(period)).is_at_most(limit.over(count_of(@rows)))
+      is_near_by_weight = gaps.over(weight_of(period)).is_at_most(limit.over(weight_of(@rows)))
+      if not is_near_by_rows and not (@has_intercept and is_near_by_weight) {
         strayed.push(fit.terms[column - first].name)
       }
     }
   }
 
-  var totals = List.filled(sums.size, exactly(0.0)), weight = exactly(0.0)
+  var totals = List.filled(sums.size, exactly(0.0))
   for row in period {
-    weight = weight.plus(exactly(row.weight))
     for column, value in columns_of(row, @chosen, @has_intercept) {
       totals[column] = totals[column].plus(exactly(row.weight).times(value))
     }
@@ -222,7 +224,7 @@ pub fn ExactBaseline.totals(self, period: [Row]) -> ExactTotals {
     expected: expected.float(),
     saving: expected.minus(totals[last]).float(),
     expected_error: deviation.map(each => each * factor.float().sqrt()),
-    saving_error: deviation.map(each => each * factor.plus(weight).float().sqrt()),
+    saving_error: deviation.map(each => each * factor.plus(weight_of(period)).float().sqrt()),
     strayed,
   }
 }
@@ -234,7 +236,16 @@ fn given(values: [Fraction], sums: [List<Fraction>], kept: [Int], column: Int) -
   sum
 }
 
-fn ExactBaseline.mean_squared_gap(
+fn count_of(rows: [Row]) -> Fraction { exactly(F64(rows.size)) }
+
+fn weight_of(rows: [Row]) -> Fraction {
+  var sum = exactly(0.0)
+  for row in rows { sum = sum.plus(exactly(row.weight)) }
+  sum
+}
+
+// The sum of weight × gap².
+fn ExactBaseline.squared_gaps(
   self,
   rows: [Row],
   sums: [List<Fraction>],
@@ -248,5 +259,5 @@ fn ExactBaseline.mean_squared_gap(
     sum = sum.plus(exactly(row.weight).times(gap).times(gap))
   }
 
-  sum.over(exactly(F64(rows.size)))
+  sum
 }

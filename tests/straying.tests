@@ -1,5 +1,6 @@
 // A redundant predictor is named once new rows move it away from what the baseline saw.
 
+import random
 import rowfit { Baseline, Summary }
 import ./helpers {
   Row, agrees, doubled, error_of, expect_the_line_at_five, rounds_to, rows_of, summary_of,
@@ -63,16 +64,22 @@ fn loose(doublings: Size, factor: F64 = 1.0) -> Baseline {
   summary.baseline(tolerance: 0.61)
 }
 
-test "a row's weighted gap may be ten times the baseline's, and no more" {
+test "a row's gap may be ten times the baseline's, and more if the row is light" {
   baseline = loose(each(0, 40))
   expect agrees(baseline.predict([1.0, 1033.0]).expected, 5.5, 13)
   for (b, weight) in [(1033.0, 1.0), (1034.0, 1.0), (974.0, 1.0), (1019.0, 4.0), (1060.0, 0.25)] {
     expect baseline.predict([1.0, b], weight).strayed.is_empty()
   }
 
-  for (b, weight) in [(1035.0, 1.0), (1034.001, 1.0), (973.0, 1.0), (1020.0, 4.0)] {
+  for (b, weight) in [(1035.0, 1.0), (1034.001, 1.0), (973.0, 1.0), (1066.0, 0.25)] {
     expect baseline.predict([1.0, b], weight).strayed == ["b"]
   }
+}
+
+test "a heavy row's gap may be as large as any other's" {
+  (baseline, weight) = (loose(each(0, 40)), each(4.0, 1e200))
+  for b in [1020.0, 1034.0] { expect baseline.predict([1.0, b], weight).strayed.is_empty() }
+  expect baseline.predict([1.0, 1034.001], weight).strayed == ["b"]
 }
 
 test "a period goes by the root mean square of its gaps" {
@@ -148,4 +155,44 @@ test "a period's gaps count by their weights" {
 
   strayed = loose(0, factor: 0.0001).compare(summary_of(["a", "b"], rows)).strayed
   expect strayed.has("b") == has_strayed and not strayed.has("a")
+}
+
+type Decades = Int where 0 <= it <= 300
+type Fades = List<Decades> where it.size <= 4
+
+// In each pair, b is as far above 1000 + 4 a as below it, so no weights change the gaps' size.
+fn pair_with_gaps(edit rng: random.Rng, gap: F64) -> List<Row> {
+  (a, weight) = (F64(rng.below(1_000_000)), F64(10).pow(6.0 * rng.float()))
+  [gap, -gap].map(off => Row { values: [a, 1000.0 + 4.0 * a + off], response: rng.float(), weight })
+}
+
+test "gaps like the baseline's own never stray, however it was faded" (
+  seed: u16,
+  between_rows: Fades,
+  afterwards: Fades,
+) {
+  var rng = random.new(seed), summary = Summary(["a", "b"])
+  for decades in between_rows + [0] {
+    rows = List.filled_by(5, _ => pair_with_gaps(edit rng, 0.01)).flat_map(pair => pair)
+    summary.merge(summary_of(["a", "b"], rows))
+    summary.fade(F64(10).powi(-decades))
+  }
+
+  for decades in afterwards { summary.fade(F64(10).powi(-decades)) }
+  baseline = summary.baseline(tolerance: 0.001)
+  expect baseline.fit.redundant() == ["b"]
+
+  (gap, has_strayed) = each((0.01, false), (0.09, false), (1000.0, true))
+  later = pair_with_gaps(edit rng, gap)
+  expect baseline.predict(later[0].values, later[0].weight).strayed.has("b") == has_strayed
+  expect baseline.compare(summary_of(["a", "b"], later)).strayed.has("b") == has_strayed
+}
+
+// README.md warns of this.
+test "without an intercept, fading can raise a false alarm" {
+  rows = rows_of([[1.0, 99.0, 1.0], [1.0, 101.0, 2.0]])
+  var summary = summary_of(["a", "b"], rows, has_intercept: false)
+  expect summary.baseline(tolerance: 0.1).predict([1.0, 101.0]).strayed.is_empty()
+  summary.fade(0.0001)
+  expect summary.baseline(tolerance: 0.1).predict([1.0, 101.0]).strayed == ["b"]
 }
