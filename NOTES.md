@@ -20,6 +20,7 @@
 14. A prediction or a saving has standard errors and intervals exactly when its baseline's fit has standard errors.
 15. A faded summary answers as if its rows had come with the faded weights. The limit on this rule is that, with an intercept, fading stops when the root of the total weight is down to the row count times 2e-308. Rule 10 would fail further down, where a float loses the intercept before it loses a large constant.
 16. Fading changes neither row count.
+17. With an intercept, rows whose gaps are like the baseline's own don't stray, however it was faded.
 
 ## Other rules
 - With an intercept, a predictor is redundant if the part that the intercept and the earlier kept predictors don't explain is at most the tolerance times its spread: the root of the sum of weight × (value − weighted mean)², over the accepted rows. Without one, its length is measured about zero. A part that is small enough to be rounding error is redundant at any tolerance.
@@ -41,7 +42,7 @@
 - A written summary has `carries`: what was rounded off each cell. One without them is read too. A build that doesn't know them skips them in JSON, but refuses them in bytes.
 - An interval is two-sided, by Student's t with the baseline's degrees of freedom, and its multiplier is right to nine digits. Its level is from 0.5 to 0.999999.
 - A new reading's variance is the expected response's, plus the residual variance over the weight. A saving's is the expected total's, plus the residual variance times the period's total weight.
-- A redundant predictor has strayed if the root mean square of its weighted gaps in the new rows is more than ten times that in the baseline's. It's named, and the numbers are still given. A gap small enough to be rounding error doesn't count.
+- A redundant predictor has strayed if the root mean square of its gaps in the new rows, each times the root of its weight, is more than ten times that in the baseline's. With an intercept, their weighted gap, as README.md gives it, must be more than ten times the baseline's as well. It's named, and the numbers are still given. A gap small enough to be rounding error doesn't count.
 - The allowance for rounding in a gap is the fit's own, times the root of the new rows' leverage, plus the same allowance on the new rows. So it grows with their distance from the baseline's rows. If the baseline's gaps are within the fit's allowance, they count for no more in a light row than a rounding error of their size could.
 - A baseline can be made from a summary with no rows, and then refuses every question. A level is checked even if there are no intervals. An answer is too large if any of its numbers is, even one end of an interval.
 - A period needs an intercept and all of the fit's predictors, and a row needs a finite value for each. That includes the redundant ones.

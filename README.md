@@ -93,7 +93,8 @@ prints
 
 You can fade at any moment, and again later: the factors multiply. Rows that are added or merged in later keep the weights that they come with. Fits, baselines that are made afterwards and a period's totals all use the faded weights. Both row counts stay as they are, so a faded row is still one row in the degrees of freedom.
 
-- **Standard errors take a faded row to be a noisier one.** If it's only older, they come out too small, and so do intervals. With weights falling by 1% a day for five years, 95% intervals held the truth about half the time. A faded baseline's gaps shrink in the same way, so a predictor that a loose tolerance dropped is sooner named as strayed.
+- **Standard errors take a faded row to be a noisier one.** If it's only older, they come out too small, and so do intervals. With weights falling by 1% a day for five years, 95% intervals held the truth about half the time.
+- **Without an intercept, fading can raise false alarms.** The baseline's gaps shrink with its weights, so rows just like its own can be named as strayed. With an intercept they aren't.
 - **The lower limit applies to faded weights,** and enough fades can reach it. A predictor that has been 0 ever since some early rows gets an ever larger standard error. Once those rows have faded by about 1e-616, which is 140,000 fades of 1%, that's too large for a float, and a fit that includes the predictor fails with `:out_of_range`. Some thousands of such fades later, it's named redundant. Leave it out with `fit_subset`.
 - **Below that limit, each fade loses more digits.** So if a constant is that small, and there are a hundred or so fades for each row, it can get a coefficient.
 - **A summary that takes no more rows** keeps its coefficients and their standard errors if it has an intercept, because fading stops when the root of its total weight is down to the row count times 2e-308. Values that are far smaller than 1 have lost digits by then. Without an intercept, all of its values lose their digits at the lower limit, and end as zeros.
@@ -152,7 +153,8 @@ An `Uncertainty` has a `standard_error`, and an interval from `low` to `high`. I
 
 - **Intervals assume independent errors,** and so do standard errors. Readings that are close in time often err the same way, and the true uncertainty is then larger. An interval is two-sided, by Student's t with the baseline's degrees of freedom, at a level from 0.5 to 0.999999.
 - **Totals** are sums of weight × response over the period's accepted rows, and the saving is the expected total less the actual one. So weights of 1 give plain totals, and so do daily averages that are weighted by their days. Give new rows' weights in the same unit as the baseline's.
-- **Check `strayed`.** A redundant predictor adds nothing to an answer, so the numbers are given as if it had stayed as it was. A row's gap is the predictor's value, less what the intercept and the earlier kept predictors give for it in the baseline, times the root of the row's weight. It has strayed if the root mean square of its gaps is more than ten times the baseline's. Only kept predictors count in that, so a copy of a dropped predictor strays when that one does.
+- **Check `strayed`.** A redundant predictor adds nothing to an answer, so the numbers are given as if it had stayed as it was. A row's gap is the predictor's value, less what the intercept and the earlier kept predictors give for it in the baseline. Only kept predictors count in that, so a copy of a dropped predictor strays when that one does.
+- **A predictor has strayed** if two measures of its gaps are both more than ten times the baseline's. The first is the root of: the sum of weight × gap², over the number of rows. The second is the weighted gap, which has the sum of the weights in place of that number. If the baseline has no intercept, only the first is used.
 - **A gap that may be rounding error doesn't count.** The allowance is the fit's, so near the rows of a long baseline it's a few times 1e-13 of the values involved. It grows with the new rows' distance from those, as the standard error of a prediction does. It's also larger for light rows, if a few of the baseline's outweigh all the rest.
 
 With a dozen predictors, a prediction takes about 9 microseconds and a comparison about 50, however many rows there were. They grow as p² and at most p³: with 1,000 predictors, they took 0.05 and 10 seconds.

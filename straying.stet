@@ -69,9 +69,12 @@ pub fn strayed_columns(system: System, relations: [Relation], later: NewRows) ->
     root_of_sum(later.rows.size, at => Wide(later.rows[at][column]).squared())
   })
 
-  // Gaps with the baseline's root mean square would be this many times as long as its own. The
-  // weight is divided out here, so that it can't take a value beyond what a float holds.
-  proportion = Wide(F64(later.count) / F64(system.rows)).over(Wide(later.weight)).sqrt()
+  // Gaps like the baseline's would be this many times as long as its own, going by the count of
+  // rows or by their weight. A row's weight is divided out here, so that it can't take a value
+  // beyond what a float holds. The intercept's length is the root of the total weight.
+  by_count = Wide(F64(later.count) / F64(system.rows)).over(Wide(later.weight)).sqrt()
+  by_weight = if system.has_intercept { lengths[0].over(system.length(0)) } else { Wide(0.0) }
+  proportion = if by_weight.exceeds(by_count) { by_weight } else { by_count }
   strays = relations.filter(relation => {
     column = relation.column
     gap = root_of_sum(later.rows.size, at => {
