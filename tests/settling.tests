@@ -1,0 +1,83 @@
+// A predictor settles when it stops varying, and the rows in which it did vary fade.
+
+import bytes
+import json
+import rowfit { Fit, Summary }
+import ./helpers {
+  Row, add_as_batch, agrees, coefficient, intercept, rounds_to, rows_of, standard_error, summary_of,
+}
+
+type Arrival = one_by_one | in_a_batch | merged_in | merged_into | saved_before_each
+
+fn Arrival.add(self, edit summary: Summary, rows: [Row]) {
+  match self {
+    :one_by_one => for row in rows { _ = summary.add(row.values, row.response, row.weight) }
+    :in_a_batch => add_as_batch(edit summary, rows)
+    :merged_in | :merged_into => {
+      var shard = summary_of(summary.predictors, rows, summary.has_intercept)
+      if self == :merged_into { swap(edit summary, edit shard) }
+      summary.merge(shard)
+    }
+    :saved_before_each => for at, row in rows {
+      summary = if at % 2 == 0 {
+        bytes.try_decode<Summary>(bytes.encode(summary)) else panic("it wasn't read back")
+      } else {
+        json.decode<Summary>(json.encode(summary))
+      }
+
+      _ = summary.add(row.values, row.response, row.weight)
+    }
+  }
+}
+
+fn intercept_error(fit: Fit) -> F64 {
+  fit.intercept?.standard_error else panic("the intercept has no standard error")
+}
+
+// The response falls from 250 to 210 as the flag goes from one value to the other.
+fn retrofit(before: F64, after: F64, factor: F64, arrival: Arrival) -> Fit {
+  var summary = summary_of(["flag"], rows_of([[before, 249.0], [before, 251.0]]))
+  summary.fade(factor)
+  arrival.add(edit summary, rows_of([[after, 200.0], [after, 210.0], [after, 220.0]]))
+  summary.fit()
+}
+
+test "a flag that settles at a value other than 0 keeps its coefficient" {
+  (before, after, level, effect) = each((0.0, 1.0, 250.0, -40.0), (20.0, 22.5, 570.0, -16.0))
+  fit = retrofit(before, after, each(1e-8, 1e-16, 1e-20, 1e-24), each(Arrival.all))
+  expect agrees(intercept(fit), level, 13) and agrees(coefficient(fit, "flag"), effect, 13)
+}
+
+test "a settled flag has the standard errors of its faded rows" {
+  (before, after, of_level, of_effect) =
+    each((0.0, 1.0, "57735", "57735"), (20.0, 22.5, "519615", "23094"))
+  fit = retrofit(before, after, 1e-8, each(Arrival.all))
+  expect rounds_to(intercept_error(fit), of_level)
+  expect rounds_to(standard_error(fit, "flag"), of_effect)
+}
+
+test "a settled flag is redundant once rounding hides its variation" {
+  fit = retrofit(0.0, 1.0, 1e-32, each(Arrival.all))
+  expect fit.redundant() == ["flag"]
+  expect agrees(intercept(fit), 210.0, 13) and rounds_to(intercept_error(fit), "4.08248")
+}
+
+// The plant is retrofitted at row 100. The flag ends at `settled`, which is 0 or 1.
+fn add_reading(edit summary: Summary, at: Int, factor: F64, settled: F64) {
+  (x, is_after) = (F64(at % 7), at >= 100)
+  response = 250.0 + 12.0 * x - 40.0 * F64(Int(is_after)) + 10.0 * F64(at % 3 - 1)
+  summary.fade(factor)
+  _ = summary.add([x, if is_after { settled } else { 1.0 - settled }], response)
+}
+
+test "a flag that settles at 1 in a faded stream keeps its coefficient" {
+  var summary = Summary(["x", "flag"])
+  for at in 0..=2000 { add_reading(edit summary, at, 0.99, settled: 1.0) }
+  expect rounds_to(coefficient(summary.fit(), "flag"), "-39.846")
+  expect rounds_to(standard_error(summary.fit(), "flag"), "3230.2")
+
+  for at in 2001..=5000 { add_reading(edit summary, at, 0.99, settled: 1.0) }
+  fit = summary.fit()
+  expect rounds_to(coefficient(fit, "x"), "12.0513")
+  expect rounds_to(coefficient(fit, "flag"), "-39.842") and rounds_to(intercept(fit), "249.756")
+}
