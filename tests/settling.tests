@@ -1,11 +1,15 @@
 // A predictor settles when it stops varying, and the rows in which it did vary fade.
 
+import arrays
 import bytes
 import json
+import random { Rng }
 import rowfit { Fit, Summary }
 import ./helpers {
-  Row, add_as_batch, agrees, coefficient, intercept, rounds_to, rows_of, standard_error, summary_of,
+  Row, add_as_batch, agrees, coefficient, expect_same_fit, intercept, rounds_to, rows_of,
+  standard_error, summary_of,
 }
+import ./model { exact_fit, faded }
 
 type Arrival = one_by_one | in_a_batch | merged_in | merged_into | saved_before_each
 
@@ -80,4 +84,68 @@ test "a flag that settles at 1 in a faded stream keeps its coefficient" {
   fit = summary.fit()
   expect rounds_to(coefficient(fit, "x"), "12.0513")
   expect rounds_to(coefficient(fit, "flag"), "-39.842") and rounds_to(intercept(fit), "249.756")
+}
+
+const names: List<Text> = ["x", "first", "explained", "second"]
+
+// In each era, one more predictor has settled. The rest vary by about 1.
+fn era_rows(edit rng: Rng, era: Int, constants: [F64; 2]) -> List<Row> {
+  List.filled_by(6, at => {
+    x = F64(10 * at + rng.below(10))
+    first = constants[0] + if era < 1 { F64(at % 2) + rng.float() / 4.0 } else { 0.0 }
+    second = constants[1] + if era < 2 { F64(at % 3 % 2) + rng.float() / 4.0 } else { 0.0 }
+    Row {
+      values: [x, first, 3.0 * x + 7.0, second],
+      response: F64(rng.below(100)),
+      weight: 0.5 + rng.float(),
+    }
+  })
+}
+
+// Twenty of each row make a batch that is folded in lanes.
+fn repeated(rows: [Row], repeats: Size) -> List<Row> {
+  List.filled(repeats, copy rows).flat_map(each => each)
+}
+
+// Returns the fit without its redundant terms, and the positions of the others.
+fn kept_part(fit: Fit) -> (Fit, List<Int>) {
+  terms = fit.terms.filter(term => term.estimate is not none)
+  (Fit { ..fit, terms }, terms.filter_map(term => names.find(term.name)))
+}
+
+type Decades = Int where 0 <= it <= 20
+type Digits = Int where 0 <= it <= 9
+
+test "predictors that settle at any constants have the exact fit, until rounding hides them" (
+  seed: u16,
+  decades: [Decades; 2],
+  digits: [Digits; 2],
+  arrivals: [Arrival; 3],
+  is_faded: Bool,
+  is_long: Bool,
+) {
+  var rng = random.new(seed), summary = Summary(names), all_rows = List<Row>()
+  constants = arrays.map(digits, count => F64(10).powi(count) * (rng.float() - 0.5))
+  factors = [F64(10).powi(-decades[0]), F64(10).powi(-decades[1]), 1.0]
+  weights = [factors[0] * factors[1], factors[1], 1.0]
+  repeats = if is_long { 20 } else { 1 }
+
+  // Rows that come with their faded weights can come in any order.
+  var eras: List<Int> = [0, 1, 2]
+  if not is_faded { rng.shuffle(edit eras) }
+  for era in eras {
+    rows = era_rows(edit rng, era, constants)
+    weighted = faded(rows, weights[era])
+    arrivals[era].add(edit summary, repeated(if is_faded { rows } else { weighted }, repeats))
+    if is_faded { summary.fade(factors[era]) }
+    all_rows += weighted
+  }
+
+  var chosen = copy names
+  rng.shuffle(edit chosen)
+  (fit, kept) = kept_part(summary.fit_subset(chosen))
+  expect_same_fit(fit, exact_fit(names, all_rows, kept, repeats: repeats), digits: 9, floor: 1.0)
+  for era, column in [1, 3] {
+    if weights[era].sqrt() > 1e-12 * (constants[era].abs() + 1.0) { expect kept.has(column) }
+  }
 }
