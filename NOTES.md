@@ -21,6 +21,7 @@
 15. A faded summary answers as if its rows had come with the faded weights. The limit on this rule is that, with an intercept, fading stops when the root of the total weight is down to the row count times 2e-308. Rule 10 would fail further down, where a float loses the intercept before it loses a large constant.
 16. Fading changes neither row count.
 17. With an intercept, rows whose gaps are like the baseline's own don't stray, however it was faded.
+18. With an intercept, a predictor that settles at a constant has its right coefficient or is named redundant, however far its earlier rows fade.
 
 ## Other rules
 - With an intercept, a predictor is redundant if the part that the intercept and the earlier kept predictors don't explain is at most the tolerance times its spread: the root of the sum of weight × (value − weighted mean)², over the accepted rows. Without one, its length is measured about zero. A part that is small enough to be rounding error is redundant at any tolerance.
@@ -39,7 +40,7 @@
 - A predictor's length counts in that allowance as at least the row count times 2e-308, since smaller floats are rounded more coarsely. Rule 10 would fail for such values otherwise. Without an intercept, that doesn't apply to the first predictor that isn't 0, since nothing could explain it.
 - Batches and merges can change a fit's last digits, since rows are then rounded in another order.
 - A shard that is merged twice counts twice.
-- A written summary has `carries`: what was rounded off each cell. One without them is read too. A build that doesn't know them skips them in JSON, but refuses them in bytes.
+- A written summary has `carries`: what was rounded off each cell. One without them is read too. A build that doesn't know them skips them in JSON, but refuses them in bytes. The same goes for its `means`, which the next rows are measured from. One that was read without those gets them when it takes more rows.
 - An interval is two-sided, by Student's t with the baseline's degrees of freedom, and its multiplier is right to nine digits. Its level is from 0.5 to 0.999999.
 - A new reading's variance is the expected response's, plus the residual variance over the weight. A saving's is the expected total's, plus the residual variance times the period's total weight.
 - A redundant predictor has strayed if the root mean square of its gaps in the new rows, each times the root of its weight, is more than ten times that in the baseline's. With an intercept, their weighted gap, as README.md gives it, must be more than ten times the baseline's as well. It's named, and the numbers are still given. A gap small enough to be rounding error doesn't count.

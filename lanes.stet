@@ -42,13 +42,13 @@ pub inline fn Lanes.fold(edit self, values: [F64]) {
   }
 }
 
-// Folds every row that the lanes were given into one table.
+// Folds every row that the lanes were given into the last columns of one table.
 pub fn Lanes.merge_into(self, edit table: Triangle) {
-  require table.size == @waiting.size
+  require table.size >= @waiting.size
   claim table.size == old table.size
 
   var start = 0
-  for length in reverse 1..=table.size {
+  for length in reverse 1..=@waiting.size {
     row = @cells[start..start + length]
     for lane in 0..lane_count { table.fold(row.map(cell => cell[lane])) }
     start += length

@@ -8,12 +8,13 @@ part baseline
 
 import bytes { Bytes }
 import json { Json }
-import ./rows { Batch, weigh }
+import ./means { are_plausible_means }
+import ./rows { Batch }
 import ./screening { has_bad_value, is_flawed, is_usable, max_weighted_value, screen }
 import ./solving { Forecast, System }
 import ./straying { NewRows, Relation, is_redundant_predictor, relations_in, strayed_columns }
 import ./student { max_level, min_level }
-import ./triangle { Triangle, are_plausible_carries, are_plausible_cells }
+import ./triangle { Fade, Triangle, are_plausible_carries, are_plausible_cells }
 import ./wide { Wide }
 
 // What became of a row: it was `accepted`, `rejected(flaw)`, or sound but `weightless`.
@@ -64,6 +65,9 @@ pub type Summary {
   pub readonly accepted_rows: Int,
   pub readonly rejected_rows: Int,
   table: Triangle,
+
+  // One that an earlier build wrote has none, until it takes more rows.
+  means: Means?,
 }
   claim @accepted_rows >= 0 and @rejected_rows >= 0
   claim @accepted_rows + @rejected_rows <= Int.max_value()
@@ -104,7 +108,12 @@ pub fn Summary.new(predictors: [Text], has_intercept: Bool = true) -> Summary fa
     accepted_rows: 0,
     rejected_rows: 0,
     table: Triangle.new(column_count(predictors, has_intercept)),
+    means: Means(predictors.size + 1),
   }
+}
+
+fn Summary.known_means(self) -> Means {
+  @means else if @has_intercept { Means.of(@table) } else { Means(@table.size) }
 }
 
 fn column_count(predictors: [Text], has_intercept: Bool) -> Size {
@@ -161,6 +170,7 @@ pub fn Summary.add(edit self, values: [F64], response: F64, weight: F64 = 1.0) -
       :accepted => identical(self, Summary {
         ..old self,
         table: @table,
+        means: @means,
         accepted_rows: old @accepted_rows + 1,
       })
       :rejected(_) => identical(self, Summary { ..old self, rejected_rows: old @rejected_rows + 1 })
@@ -173,10 +183,7 @@ pub fn Summary.add(edit self, values: [F64], response: F64, weight: F64 = 1.0) -
   outcome = screen(values, response, weight)
   match outcome {
     :accepted => {
-      var row = List.filled(@table.size, 0.0)
-      weigh(edit row, values, response, weight)
-      @table.fold(row)
-      @accepted_rows += 1
+      @accept(Batch { width: values.size, values, responses: [response], weights: [weight] }, [0])
     }
     :rejected(_) => @rejected_rows += 1
     :weightless => {}
@@ -227,9 +234,24 @@ pub fn Summary.add_batch(edit self, values: [F64], responses: [F64], weights: [F
     }
   }
 
-  batch.fold_into(edit @table, accepted)
-  @accepted_rows += accepted.size
+  if not accepted.is_empty() { @accept(batch, accepted) }
   @rejected_rows += rejected
+}
+
+// Takes in the rows at these positions, which must have passed screening.
+fn Summary.accept(edit self, batch: Batch, positions: [Int]) {
+  require @accepted_rows + @rejected_rows + positions.size <= Int.max_value()
+  claim identical(self, Summary {
+    ..old self,
+    table: @table,
+    means: @means,
+    accepted_rows: old @accepted_rows + positions.size,
+  })
+
+  var means = @known_means()
+  batch.fold_into(edit @table, edit means, positions)
+  @means = means
+  @accepted_rows += positions.size
 }
 
 // Takes in all the rows of another summary, which must have the same predictors in the same order.
@@ -246,6 +268,7 @@ pub fn Summary.merge(edit self, other: Summary) fails Problem {
     identical(self, Summary {
       ..old self,
       table: @table,
+      means: @means,
       accepted_rows: old @accepted_rows + other.accepted_rows,
       rejected_rows: old @rejected_rows + other.rejected_rows,
     })
@@ -260,14 +283,29 @@ pub fn Summary.merge(edit self, other: Summary) fails Problem {
   // The table that is folded in loses its carries. If that could be the one with more rows, a
   // total that is merged into each new shard would be rounded again every time.
   if other.accepted_rows > @accepted_rows {
-    smaller = replace(edit @table, copy other.table)
-    @table.merge(smaller)
+    smaller = copy self
+    (@table, @means) = (other.table, other.means)
+    @fold_in(smaller)
   } else {
-    @table.merge(other.table)
+    @fold_in(other)
   }
 
   @accepted_rows += other.accepted_rows
   @rejected_rows += other.rejected_rows
+}
+
+// Merges another summary's table and means, but not its counts.
+fn Summary.fold_in(edit self, other: Summary) {
+  claim identical(self, Summary { ..old self, table: @table, means: @means })
+
+  if @has_intercept {
+    var means = @known_means()
+    @table.fold(means.merge(other.known_means()))
+    means.write_to(edit @table)
+    @means = means
+  }
+
+  @table.merge(other.table, from_row: Int(@has_intercept))
 }
 
 // Why a fade was refused. It isn't among Problem's cases, so that a caller's match on a Problem
@@ -283,13 +321,17 @@ BadFactor is Shown {
 pub fn Summary.fade(edit self, factor: F64) fails BadFactor {
   claim succeeds == (factor > 0.0 and factor <= 1.0)
   claim if fails or factor == 1.0 or old @accepted_rows == 0 { identical(self, old self) }
-  claim identical(self, Summary { ..old self, table: @table })
+  claim identical(self, Summary { ..old self, table: @table, means: @means })
 
   if not (0.0 < factor <= 1.0) { fail BadFactor {} }
   if @accepted_rows == 0 { return }
 
   limited = max(factor, @least_factor())
-  if limited < 1.0 { @table.fade(limited) }
+  if limited < 1.0 {
+    fade = Fade(limited)
+    @table.fade(fade)
+    if edit @means is some(means) { means.fade(fade) }
+  }
 }
 
 // Returns the factor below which rounding would begin to hide the intercept, and a constant could
@@ -299,6 +341,10 @@ fn Summary.least_factor(self) -> F64 {
   if not @has_intercept { return 0.0 }
   (F64(@accepted_rows) * F64.smallest_normal() / @table.at(0, 0)).powi(2)
 }
+
+// These are public only because a Snapshot holds them.
+pub type Means = means.Means
+pub type Mean = means.Mean
 
 // How a summary is written as bytes or JSON, to be saved or sent to where the shards are merged.
 pub data Snapshot {
@@ -312,6 +358,9 @@ pub data Snapshot {
 
   // What was rounded off each cell. With none, the cells are taken as exact.
   carries: List<F64> = [],
+
+  // What the next rows are measured from. With none, they go by the cells.
+  means: Means? = none,
 }
 
 spec fn Snapshot.is_plausible(self) -> Bool {
@@ -326,6 +375,9 @@ spec fn Snapshot.is_plausible(self) -> Bool {
       1e290,
     )
     and are_plausible_carries(@cells, @carries)
+    and if @means is some(means) {
+      are_plausible_means(@predictors.size + 1, means, @accepted_rows, 1e290)
+    }
 }
 
 spec fn Snapshot.has_model_and_counts_of(self, summary: Summary) -> Bool {
@@ -341,6 +393,7 @@ pub Summary is StandIn {
   fn stand_in(self) -> Snapshot {
     claim result.has_model_and_counts_of(self)
     claim identical(result.cells, @table.cells) and identical(result.carries, @table.carries)
+    claim identical(result.means, @means)
 
     Snapshot {
       predictors: @predictors,
@@ -349,6 +402,7 @@ pub Summary is StandIn {
       rejected_rows: @rejected_rows,
       cells: @table.cells,
       carries: @table.carries,
+      means: @means,
     }
   }
 
@@ -359,6 +413,7 @@ pub Summary is StandIn {
     claim if result is some(summary) {
       (old snapshot).has_model_and_counts_of(summary)
         and summary.table.holds((old snapshot).cells, (old snapshot).carries)
+        and identical(summary.means, (old snapshot).means)
     }
 
     // A NaN or an infinity would spoil every summary that this one is merged into.
@@ -366,15 +421,20 @@ pub Summary is StandIn {
       every number in (old snapshot).cells + (old snapshot).carries { number.is_finite() }
     }
 
-    Snapshot { predictors, has_intercept, accepted_rows, rejected_rows, cells, carries } =
+    Snapshot { predictors, has_intercept, accepted_rows, rejected_rows, cells, carries, means } =
       take snapshot
     check_distinct(predictors) catch _ { return none }
     if accepted_rows < 0 or rejected_rows < 0 { return none }
     if accepted_rows.checked_add(rejected_rows) is none { return none }
 
+    if means is some(given)
+        and not given.could_come_from(predictors.size + 1, accepted_rows, max_weighted_value) {
+      return none
+    }
+
     size = column_count(predictors, has_intercept)
     table = try Triangle.restore(size, cells, carries, accepted_rows, max_weighted_value)
-    Summary { predictors, has_intercept, accepted_rows, rejected_rows, table }
+    Summary { predictors, has_intercept, accepted_rows, rejected_rows, table, means }
   }
 }
 

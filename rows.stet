@@ -1,6 +1,7 @@
 // Takes rows from the form that callers give them in to the form that the table needs.
 
 import ./lanes { Lanes }
+import ./means { Means }
 import ./screening { is_flawed, is_usable }
 import ./triangle { Triangle }
 
@@ -39,28 +40,39 @@ pub fn Batch.weight_at(self, at: Int) -> F64 {
 }
 
 // Folds in the rows at these positions, which must have passed screening.
-pub fn Batch.fold_into(self, edit table: Triangle, positions: [Int]) {
+pub fn Batch.fold_into(self, edit table: Triangle, edit means: Means, positions: [Int]) {
   claim table.size == old table.size
-  claim if positions.is_empty() { identical(table, old table) }
 
-  var side_by_side: Lanes? = none, row = List.filled(table.size, 0.0)
-  if lanes.are_worthwhile(table.size, positions.size) { side_by_side = Lanes(table.size) }
+  var side_by_side: Lanes? = none, row = List.filled(@width + 1, 0.0)
+  has_intercept = table.size > row.size
+  if lanes.are_worthwhile(table.size, positions.size) { side_by_side = Lanes(row.size) }
   for at in positions {
-    weigh(edit row, @values_at(at), @responses[at], @weight_at(at))
+    weigh(edit row, edit means, @values_at(at), @responses[at], @weight_at(at), has_intercept)
     if edit side_by_side is some(tables) { tables.fold(row) } else { table.fold(row) }
   }
 
   if side_by_side is some(tables) { tables.merge_into(edit table) }
+  if has_intercept { means.write_to(edit table) }
 }
 
-// Lays a row out in the table's columns, scaled by the root of its weight. Least squares on such
-// rows is weighted least squares.
-pub inline fn weigh(edit row: [F64], values: [F64], response: F64, weight: F64) {
-  require values.size < row.size
+// Lays out a row's values and response, scaled by the root of its weight. Least squares on such
+// rows is weighted least squares. With an intercept, they're measured from the means.
+inline fn weigh(
+  edit row: [F64],
+  edit means: Means,
+  values: [F64],
+  response: F64,
+  weight: F64,
+  has_intercept: Bool,
+) {
+  require values.size + 1 == row.size
 
   root = weight.sqrt()
-  first = row.size - 1 - values.size
-  row[..first].fill(root)
-  for at, value in values { row[first + at] = root * value }
-  row[first + values.size] = root * response
+  for at, value in values { row[at] = value }
+  row[values.size] = response
+  if has_intercept {
+    means.add(edit row, root)
+  } else {
+    for edit value in row { value *= root }
+  }
 }

@@ -155,6 +155,13 @@ pub fn Triangle.at(self, row: Int, column: Int) -> F64 {
   if column < row { 0.0 } else { @cells[@row_start(row) + column - row] }
 }
 
+pub fn Triangle.set(edit self, row: Int, column: Int, value: F64) {
+  require 0 <= row <= column < @size
+
+  at = @row_start(row) + column - row
+  (@cells[at], @carries[at]) = (value, 0.0)
+}
+
 // Returns a row from its diagonal on.
 pub fn Triangle.row(self, row: Int) -> [F64] {
   require 0 <= row < @size
@@ -172,11 +179,11 @@ pub fn Triangle.fold(edit self, take values: List<F64>) {
 }
 
 // Takes in all the rows that another table stands for.
-pub fn Triangle.merge(edit self, other: Triangle) {
+pub fn Triangle.merge(edit self, other: Triangle, from_row: Int = 0) {
   require other.size == @size
   claim @size == old @size
 
-  for row in 0..other.size { @fold(copy other.row(row)) }
+  for row in from_row..other.size { @fold(copy other.row(row)) }
 }
 
 simd fn rotate_in(edit cells: [F64], edit carries: [F64], edit values: [F64]) {
@@ -196,26 +203,33 @@ simd fn rotate_in(edit cells: [F64], edit carries: [F64], edit values: [F64]) {
   }
 }
 
-// Multiplies the weight of every row by the factor, and so every cell by its root.
+// Multiplies a weight by a factor, and so a cell by its root.
 //
 // A run of fades would round the same way each time, so what is rounded off the root and off each
 // product goes into the carries.
-pub fn Triangle.fade(edit self, factor: F64) {
+pub type Fade { root: F64, root_carry: F64 }
+
+pub fn Fade.new(factor: F64) -> Fade {
+  root = factor.sqrt()
+  Fade { root, root_carry: root.mul_add(-root, factor) / (2.0 * root) }
+}
+
+// Returns the new values of a cell and of its carry.
+pub inline fn Fade.apply(self, cell: F64, carry: F64) -> (F64, F64) {
+  product = @root * cell
+  lost = @root.mul_add(cell, -product) + @root_carry * cell + @root * carry
+  faded = product + lost
+
+  // A cell that is too small to have a carry can be rounded back to itself, and would stay for ever
+  // while the rest of its column faded.
+  is_stuck = faded == cell and cell.abs() < F64.smallest_normal()
+  (if is_stuck { cell.nextafter(0.0) } else { faded }, lost - (faded - product))
+}
+
+pub fn Triangle.fade(edit self, fade: Fade) {
   claim @size == old @size
 
-  root = factor.sqrt()
-  root_carry = root.mul_add(-root, factor) / (2.0 * root)
-  for at, edit cell in @cells {
-    product = root * cell
-    lost = root.mul_add(cell, -product) + root_carry * cell + root * @carries[at]
-    faded = product + lost
-    @carries[at] = lost - (faded - product)
-
-    // A cell that is too small to have a carry can be rounded back to itself, and would stay for
-    // ever while the rest of its column faded.
-    is_stuck = faded == cell and cell.abs() < F64.smallest_normal()
-    cell = if is_stuck { cell.nextafter(0.0) } else { faded }
-  }
+  for at, edit cell in @cells { (cell, @carries[at]) = fade.apply(cell, @carries[at]) }
 
   // A row whose diagonal has faded to 0 must be empty, but may still hold some of the later
   // columns.

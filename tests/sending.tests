@@ -3,9 +3,10 @@ import codec
 import json
 import rowfit { Summary }
 import ./helpers {
-  Samples, add_as_batch, agrees, coefficient, doubled, rows_of, sample_names, standard_error,
-  summary_of,
+  Samples, add_as_batch, agrees, coefficient, doubled, expect_same_fit, rows_of, sample_names,
+  standard_error, summary_of,
 }
+import ./model { exact_fit }
 
 test "a summary reads back with the same counts and the very same fit" (
   samples: Samples,
@@ -117,4 +118,50 @@ test "a summary is written in no more bytes after many rows" {
 
   // The count takes two more.
   expect bytes.encode(summary).size == empty_size + 2
+}
+
+// The rows are (20, 249) and (22, 251), each of weight 2.
+const with_means = """
+  \{"predictors":["a"],"has_intercept":true,"accepted_rows":2,"rejected_rows":0,
+  "cells":[2,42,500,2,2,0],"means":\{"root_weight":2,"carry":0,"columns":[
+  \{"origin":20,"offset":2,"carry":0},\{"origin":249,"offset":2,"carry":0}]}}
+  """
+
+fn without_means(text: Str) -> Text { text.cut_text(`,"means"`).0 + "}" }
+
+test "a summary takes rows and shards alike, whether or not it was written with its means" {
+  var summary = json.decode<Summary>(each(with_means, without_means(with_means)))
+  later = rows_of([[22.0, 200.0], [22.0, 200.0], [22.0, 200.0]])
+  summary.fade(0.5)
+  match each("added", "merged in", "merged into") {
+    "added" => add_as_batch(edit summary, later)
+    "merged in" => for row in later { summary.merge(summary_of(["a"], [row])) }
+    else => {
+      earlier = replace(edit summary, summary_of(["a"], later))
+      summary.merge(earlier)
+    }
+  }
+
+  all_rows = rows_of([[20.0, 249.0], [22.0, 251.0]]) + later
+  expect_same_fit(summary.fit(), exact_fit(["a"], all_rows, [0]), digits: 13)
+}
+
+test "a build that skips the means reads the same fit" (samples: Samples, has_intercept: Bool) {
+  sent = summary_of(sample_names, samples.map(sample => sample.row()), has_intercept)
+  expect json.decode<Summary>(without_means(json.encode(sent))).fit() == sent.fit()
+}
+
+test "means that no rows could have made are refused" {
+  (sound, damaged) = each(
+    (`{"origin":20,"offset":2,"carry":0},`, ""),
+    (`"root_weight":2`, `"root_weight":-2`),
+    (`"root_weight":2`, `"root_weight":1e300`),
+    (`"carry":0,`, `"carry":-2,`),
+    (`"origin":20`, `"origin":"NaN"`),
+    (`"origin":20`, `"origin":1e300`),
+    (`"offset":2`, `"offset":-1e300`),
+    (`"carry":0}`, `"carry":1e300}`),
+  )
+
+  expect json.try_decode<Summary>(with_means.replace(sound, damaged)) is none
 }
