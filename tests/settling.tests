@@ -149,3 +149,36 @@ test "predictors that settle at any constants have the exact fit, until rounding
     if weights[era].sqrt() > 1e-12 * (constants[era].abs() + 1.0) { expect kept.has(column) }
   }
 }
+
+type Depth = Int where 0 <= it <= 40
+
+// Only a predictor that settles at 0 can fade this far without being hidden.
+test "rows of very different weights can be mixed in any shards and batches" (
+  seed: u16,
+  decades: [Depth; 2],
+  arrivals: [Arrival; 2],
+  is_swapped: Bool,
+  is_long: Bool,
+) {
+  var rng = random.new(seed), summary = Summary(names)
+  eras = List.filled_by(3, era => {
+    var rows = faded(era_rows(edit rng, era, [0.0, 0.0]), F64(10).powi(-decades[era..].sum()))
+    for edit row in rows {
+      if is_swapped { row.values.swap(1, 3) }
+    }
+
+    rows
+  })
+
+  // Each part has the heaviest rows, and some of the light ones.
+  (light, heavy) = (eras[0] + eras[1], repeated(eras[2], if is_long { 16 } else { 1 }))
+  cut = 6 * rng.below(3)
+  arrivals[0].add(edit summary, light[..cut] + heavy)
+  arrivals[1].add(edit summary, light[cut..] + heavy)
+
+  var chosen = copy names
+  rng.shuffle(edit chosen)
+  (fit, kept) = kept_part(summary.fit_subset(chosen))
+  expect kept.size == 3
+  expect_same_fit(fit, exact_fit(names, light + heavy + heavy, kept), digits: 9, floor: 1.0)
+}
