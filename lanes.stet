@@ -5,7 +5,7 @@
 
 import ./triangle { Rotation, Triangle, cell_count }
 
-const lane_count = 16
+pub const lane_count = 16
 
 type Vector = [F64; lane_count]
 
@@ -31,6 +31,7 @@ pub fn Lanes.new(size: Size) -> Lanes {
   }
 }
 
+// The lanes take the rows by turns.
 pub inline fn Lanes.fold(edit self, values: [F64]) {
   require values.size == @waiting.size
 
@@ -42,19 +43,22 @@ pub inline fn Lanes.fold(edit self, values: [F64]) {
   }
 }
 
-// Folds every row that the lanes were given into the last columns of one table.
-pub fn Lanes.merge_into(self, edit table: Triangle) {
+// Folds in the rows that are waiting, with zeros in the other lanes.
+pub fn Lanes.finish(edit self) {
+  zeros = List.filled(@waiting.size, 0.0)
+  while @waiting_rows != 0 { @fold(zeros) }
+}
+
+// Merges a finished lane into the last columns of a table, in the order that Triangle.merge does.
+pub fn Lanes.merge_into(self, lane: Int, edit table: Triangle) {
   require table.size >= @waiting.size
   claim table.size == old table.size
 
-  var start = 0
-  for length in reverse 1..=@waiting.size {
-    row = @cells[start..start + length]
-    for lane in 0..lane_count { table.fold(row.map(cell => cell[lane])) }
-    start += length
+  var end = @cells.size
+  for length in 1..=@waiting.size {
+    table.fold(@cells[end - length..end].map(cell => cell[lane]))
+    end -= length
   }
-
-  for lane in 0..@waiting_rows { table.fold(@waiting.map(value => value[lane])) }
 }
 
 simd fn rotate_in(edit cells: [Vector], edit carries: [Vector], edit values: [Vector]) {

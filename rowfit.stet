@@ -298,14 +298,13 @@ pub fn Summary.merge(edit self, other: Summary) fails Problem {
 fn Summary.fold_in(edit self, other: Summary) {
   claim identical(self, Summary { ..old self, table: @table, means: @means })
 
+  @table.merge(other.table, from_row: Int(@has_intercept))
   if @has_intercept {
     var means = @known_means()
     @table.fold(means.merge(other.known_means()))
     means.write_to(edit @table)
     @means = means
   }
-
-  @table.merge(other.table, from_row: Int(@has_intercept))
 }
 
 // Why a fade was refused. It isn't among Problem's cases, so that a caller's match on a Problem

@@ -1,6 +1,6 @@
 // Takes rows from the form that callers give them in to the form that the table needs.
 
-import ./lanes { Lanes }
+import ./lanes { Lanes, lane_count }
 import ./means { Means }
 import ./screening { is_flawed, is_usable }
 import ./triangle { Triangle }
@@ -43,33 +43,39 @@ pub fn Batch.weight_at(self, at: Int) -> F64 {
 pub fn Batch.fold_into(self, edit table: Triangle, edit means: Means, positions: [Int]) {
   claim table.size == old table.size
 
-  var side_by_side: Lanes? = none, row = List.filled(@width + 1, 0.0)
+  var row = List.filled(@width + 1, 0.0)
   has_intercept = table.size > row.size
-  if lanes.are_worthwhile(table.size, positions.size) { side_by_side = Lanes(row.size) }
-  for at in positions {
-    weigh(edit row, edit means, @values_at(at), @responses[at], @weight_at(at), has_intercept)
-    if edit side_by_side is some(tables) { tables.fold(row) } else { table.fold(row) }
+  if lanes.are_worthwhile(table.size, positions.size) {
+    // Each lane is a shard, with means of its own.
+    var tables = Lanes(row.size), lane_means = List.filled(lane_count, Means(row.size))
+    for turn, at in positions {
+      @weigh(at, edit row, edit lane_means[turn % lane_count], has_intercept)
+      tables.fold(row)
+    }
+
+    tables.finish()
+    for lane in 0..lane_count {
+      tables.merge_into(lane, edit table)
+      if has_intercept { table.fold(means.merge(lane_means[lane])) }
+    }
+  } else {
+    for at in positions {
+      @weigh(at, edit row, edit means, has_intercept)
+      table.fold(row)
+    }
   }
 
-  if side_by_side is some(tables) { tables.merge_into(edit table) }
   if has_intercept { means.write_to(edit table) }
 }
 
 // Lays out a row's values and response, scaled by the root of its weight. Least squares on such
 // rows is weighted least squares. With an intercept, they're measured from the means.
-inline fn weigh(
-  edit row: [F64],
-  edit means: Means,
-  values: [F64],
-  response: F64,
-  weight: F64,
-  has_intercept: Bool,
-) {
-  require values.size + 1 == row.size
+inline fn Batch.weigh(self, at: Int, edit row: [F64], edit means: Means, has_intercept: Bool) {
+  require row.size == @width + 1
 
-  root = weight.sqrt()
-  for at, value in values { row[at] = value }
-  row[values.size] = response
+  root = @weight_at(at).sqrt()
+  for column, value in @values_at(at) { row[column] = value }
+  row[@width] = @responses[at]
   if has_intercept {
     means.add(edit row, root)
   } else {

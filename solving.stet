@@ -50,8 +50,7 @@ pub fn System.new(
     Scale { length, exponent }
   })
 
-  // The last row goes first, so that each column has its own diagonal before it meets the cells
-  // above that. A settled predictor's are far smaller, and would mix heavy rows into light ones.
+  // The last row goes first, for the same reason as in Triangle.merge.
   var table = Triangle.new(all_columns.size)
   for row in reverse 0..source.size {
     table.fold(List.filled_by(all_columns.size, at => {

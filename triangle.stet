@@ -179,11 +179,14 @@ pub fn Triangle.fold(edit self, take values: List<F64>) {
 }
 
 // Takes in all the rows that another table stands for.
+//
+// The last goes first, so that each column has its own diagonal before it meets the cells above
+// that. A settled predictor's are far smaller, and would mix heavy rows into light ones.
 pub fn Triangle.merge(edit self, other: Triangle, from_row: Int = 0) {
   require other.size == @size
   claim @size == old @size
 
-  for row in from_row..other.size { @fold(copy other.row(row)) }
+  for row in reverse from_row..other.size { @fold(copy other.row(row)) }
 }
 
 simd fn rotate_in(edit cells: [F64], edit carries: [F64], edit values: [F64]) {
