@@ -86,6 +86,66 @@ test "a flag that settles at 1 in a faded stream keeps its coefficient" {
   expect rounds_to(coefficient(fit, "flag"), "-39.842") and rounds_to(intercept(fit), "249.756")
 }
 
+test "a flag that settles at 0 never stops the fit, and the others keep their coefficients" {
+  (factor, from, to) = each((0.5, 0, 2400), (0.99, 142_000, 145_300))
+  var summary = Summary(["x", "flag"], each(true, false))
+  for at in 0..=to {
+    add_reading(edit summary, at, factor, settled: 0.0)
+    if at < from { continue }
+
+    fit = summary.fit()
+    if at >= 2170 { expect_same_estimate(fit, summary.fit_subset(["x"]), "x") }
+  }
+}
+
+fn expect_same_estimate(actual: Fit, expected: Fit, name: Str) {
+  expect agrees(coefficient(actual, name), coefficient(expected, name), 13)
+  expect agrees(standard_error(actual, name), standard_error(expected, name), 13)
+}
+
+fn faded_away(has_intercept: Bool) -> Summary {
+  var summary = Summary(["x", "flag"], has_intercept)
+  for at in 0..=2170 { add_reading(edit summary, at, 0.5, settled: 0.0) }
+  summary
+}
+
+test "a flag that has faded away is redundant, and strays when it comes back" {
+  baseline = faded_away(has_intercept: true).baseline()
+  fit = baseline.fit
+  expect fit.redundant() == ["flag"]
+  expect rounds_to(intercept(fit), "210.560") and rounds_to(intercept_error(fit), "0.177912")
+  expect rounds_to(coefficient(fit, "x"), "11.2132")
+  expect rounds_to(standard_error(fit, "x"), "0.0482739")
+
+  (off, on) = (baseline.predict([3.0, 0.0]), baseline.predict([3.0, 1.0]))
+  expect rounds_to(off.expected, "244.200") and on.expected == off.expected
+  expect off.strayed.is_empty() and on.strayed == ["flag"]
+}
+
+test "a flag that has faded away is redundant without an intercept too" {
+  fit = faded_away(has_intercept: false).fit()
+  expect fit.redundant() == ["flag"]
+  expect rounds_to(coefficient(fit, "x"), "50.3957")
+  expect rounds_to(standard_error(fit, "x"), "0.893276")
+}
+
+test "a flag that settles at 0 follows later rows, until it's redundant" {
+  factor = each(1e-40, 1e-170, 1e-300)
+  var summary = summary_of(["flag"], rows_of([[1.0, 290.0]]))
+  for _ in 0..2 { summary.fade(factor) }
+  each(Arrival.all).add(edit summary, rows_of([[0.0, 200.0], [0.0, 250.0], [0.0, 300.0]]))
+
+  fit = summary.fit()
+  expect agrees(intercept(fit), 250.0, 13)
+  if factor == 1e-40 {
+    expect agrees(coefficient(fit, "flag"), 40.0, 13)
+    expect agrees(standard_error(fit, "flag"), 5e41, 13)
+    expect rounds_to(intercept_error(fit), "28.8675")
+  } else {
+    expect fit.redundant() == ["flag"] and rounds_to(intercept_error(fit), "23.5702")
+  }
+}
+
 const names: List<Text> = ["x", "first", "explained", "second"]
 
 // In each era, one more predictor has settled. The rest vary by about 1.
