@@ -6,8 +6,8 @@ import json
 import random { Rng }
 import rowfit { Fit, Summary }
 import ./helpers {
-  Row, add_as_batch, agrees, coefficient, expect_same_fit, intercept, rounds_to, rows_of,
-  standard_error, summary_of,
+  Row, add_as_batch, agrees, coefficient, doubled, expect_same_fit, intercept, line_rows, rounds_to,
+  rows_of, standard_error, summary_of,
 }
 import ./model { exact_fit, faded }
 
@@ -241,4 +241,111 @@ test "rows of very different weights can be mixed in any shards and batches" (
   (fit, kept) = kept_part(summary.fit_subset(chosen))
   expect kept.size == 3
   expect_same_fit(fit, exact_fit(names, light + heavy + heavy, kept), digits: 9, floor: 1.0)
+}
+
+// Powers of two from about 1e-100 to 1e100.
+type Bits = Int where -330 <= it <= 330
+data Units { value: Bits, response: Bits, weight: Bits }
+
+// `second` is the predictor that is put in these units.
+fn Units.convert(self, rows: [Row]) -> List<Row> {
+  rows.map(row => Row {
+    values: row.values[..3] + [row.values[3].ldexp(@value)],
+    response: row.response.ldexp(@response),
+    weight: row.weight.ldexp(@weight),
+  })
+}
+
+// Halves the weights that many times, which can be more than one factor could.
+fn halve(edit summary: Summary, times: Size) {
+  for _ in 0..4 { summary.fade(F64(0.5).pow(F64(times) / 4.0)) }
+}
+
+// Expects the coefficients of one exact fit or the other, as `second` is kept or redundant.
+fn expect_either(fit: Fit, with_it: Fit, without_it: Fit, units: Units) {
+  is_kept = fit.estimate("second") is not none
+  exact = if is_kept { with_it } else { without_it }
+  expect coefficient(fit, "x").ldexp(-units.response).is_near(coefficient(exact, "x"), 1e-9)
+  if is_kept {
+    found = coefficient(fit, "second").ldexp(units.value - units.response)
+    expect found.is_near(coefficient(exact, "second"), 1e-7)
+  }
+}
+
+test "a settled predictor is right or redundant, in any units and however far it fades" (
+  seed: u16,
+  units: Units,
+  arrival: Arrival,
+  is_at_zero: Bool,
+  has_intercept: Bool,
+) {
+  var rng = random.new(seed)
+  constants = [0.0, if is_at_zero { 0.0 } else { 1.0 + rng.float() }]
+  (earlier, later) = (era_rows(edit rng, 1, constants), era_rows(edit rng, 2, constants))
+
+  // From here on, fading the earlier rows changes no coefficient by as much as its last digit.
+  rows = faded(earlier, F64(1).ldexp(-70)) + later
+  with_it = exact_fit(names, rows, [0, 3], has_intercept)
+  without_it = exact_fit(names, rows, [0], has_intercept)
+  for halvings in 70 + rng.below(30)..3600 by 30 {
+    var summary = summary_of(names, units.convert(earlier), has_intercept)
+    halve(edit summary, halvings)
+    arrival.add(edit summary, units.convert(later))
+    expect summary.fit().estimate("x") is not none
+
+    fit = summary.fit_subset(["x", "second"])
+    expect_either(fit, with_it, without_it, units)
+    if is_at_zero and halvings < 200 { expect fit.estimate("second") is not none }
+  }
+}
+
+test "a settled predictor is right or redundant when the later rows fade as well" {
+  var rng = random.new(1)
+  (earlier, later) = (era_rows(edit rng, 1, [0.0, 0.0]), era_rows(edit rng, 2, [0.0, 0.0]))
+  rows = faded(earlier, F64(1).ldexp(-70)) + later
+  (with_it, without_it) = (exact_fit(names, rows, [0, 3]), exact_fit(names, rows, [0]))
+
+  var summary = summary_of(names, earlier)
+  halve(edit summary, each(70, 150, 400, 900))
+  add_as_batch(edit summary, later)
+  for _ in 0..250 {
+    halve(edit summary, 10)
+    fit = summary.fit_subset(["second", "x"])
+    expect_either(fit, with_it, without_it, Units { value: 0, response: 0, weight: 0 })
+  }
+}
+
+// The earlier rows and the many idle ones are all lighter than those that `second` varies in.
+test "a predictor that varies in the heaviest rows is kept, in any units" (seed: u16) {
+  var rng = random.new(seed), summary = Summary(names, each(true, false))
+  units = Units { value: each(-330, 330), response: each(-330, 330), weight: each(-330, 330) }
+  add_as_batch(edit summary, Units { ..units, value: 330 }.convert(era_rows(edit rng, 1, [0.0; 2])))
+  halve(edit summary, rng.below(3000))
+
+  idle = units.convert(faded(era_rows(edit rng, 2, [0.0; 2]), 0.25))
+  summary.merge(doubled(summary_of(names, idle, summary.has_intercept), rng.below(58)))
+  add_as_batch(edit summary, units.convert(era_rows(edit rng, 1, [0.0; 2])))
+  expect summary.fit().estimate("second") is not none
+}
+
+test "a predictor that varies isn't taken for a settled one because its values are small" {
+  var faded_line = summary_of(["x"], line_rows)
+  for _ in 0..2 { faded_line.fade(1e-250) }
+  expect agrees(coefficient(faded_line.fit(), "x"), 2.2, 13)
+  expect rounds_to(standard_error(faded_line.fit(), "x"), "0.163299")
+
+  expect agrees(coefficient(scaled_line(1e-100, 1.0).fit(), "x"), 2.2e100, 13)
+  expect scaled_line(1e-90, 1e250).fit() fails :out_of_range
+
+  rows = rows_of([[1.8e9, 10.0], [1.8e9 + 1.0, 12.0], [1.8e9 + 2.0, 12.0], [1.8e9 + 3.0, 10.0]])
+  clock = summary_of(["x"], rows).fit()
+  expect coefficient(clock, "x").abs() < 1e-6 and rounds_to(standard_error(clock, "x"), "0.632456")
+}
+
+fn scaled_line(x_unit: F64, response_unit: F64) -> Summary {
+  rows = line_rows.map(row => {
+    Row { values: [row.values[0] * x_unit], response: row.response * response_unit }
+  })
+
+  summary_of(["x"], rows)
 }
