@@ -56,7 +56,7 @@ A `Fit` has an `intercept`, a list of `terms`, `degrees_of_freedom`, `residual_s
 - **Weights** are precisions: one over a row's variance, in any unit. A heavy row is still one row, and a sound row of weight 0 changes nothing.
 - **A row is rejected** if it has a missing value (`rowfit.missing`, or any NaN), an infinite one or a negative weight. So is one where a value times the root of the weight is over 1e290 in size, since the table could overflow.
 - **The lower limit** on a value times the root of the weight is about 1e-308, and a row below it is still accepted. Such a value loses digits, and below about 1e-324 it counts as 0, with no warning. So responses near 1e-200 with weights of 1e-260 give coefficients of 0 ± 0, and a predictor that small is named redundant. Choose units that keep clear of both limits.
-- **A predictor is redundant** if the part that the intercept and the earlier kept predictors don't explain is at most `tolerance` times its spread. That's the root of the sum of weight × (value − weighted mean)², so it doesn't matter where a scale has its zero. Without an intercept, its length is measured about zero instead. "Earlier" goes by the order of the list being fitted.
+- **A predictor is redundant** if the part that the intercept and the earlier kept predictors don't explain is at most `tolerance` times its spread. That's the root of the sum of weight × (value − weighted mean)², so it doesn't matter where a scale has its zero. Without an intercept, its length is measured about zero instead. "Earlier" goes by the order of the list being fitted. One that has [faded away](#a-predictor-that-settles) is redundant too.
 - **Rounding hides** an unexplained part that is tiny beside the values themselves, and such a predictor is redundant at any tolerance. The allowance is about 1e-15 times the root of the row count, and 6e-14 from 4,096 rows on. It's a share of the weighted lengths about zero of the predictor and of the terms that explain it, the intercept among them. So in a long stream, a predictor is hidden if it varies by less than about 1e-13 of its size, which is 0.2 ms for a Unix time. So is a small one that differs that little from a difference of large ones. And one row hides every predictor if it outweighs all the others 1e26 to 1e30 times, or less where there's an offset.
 - **Standard errors** are none until there are more accepted rows than fitted coefficients. The intercept counts as one, and a redundant predictor doesn't.
 - **Guard a summary that you store or send,** with a checksum of your own. It has none, and reading refuses only the damage that is listed below. A damaged count can be read, and gives wrong standard errors. A shard that is merged twice counts twice.
@@ -95,11 +95,20 @@ You can fade at any moment, and again later: the factors multiply. Rows that are
 
 - **Standard errors take a faded row to be a noisier one.** If it's only older, they come out too small, and so do intervals. With weights falling by 1% a day for five years, 95% intervals held the truth about half the time.
 - **Without an intercept, fading can raise false alarms.** The baseline's gaps shrink with its weights, so rows just like its own can be named as strayed. With an intercept they aren't.
-- **The lower limit applies to faded weights,** and enough fades can reach it. A predictor that has been 0 ever since some early rows gets an ever larger standard error. Once those rows have faded by about 1e-616, which is 140,000 fades of 1%, that's too large for a float, and a fit that includes the predictor fails with `:out_of_range`. Some thousands of such fades later, it's named redundant. Leave it out with `fit_subset`.
-- **Below that limit, each fade loses more digits.** So if a constant is that small, and there are a hundred or so fades for each row, it can get a coefficient.
+- **The lower limit applies to faded weights,** and enough fades can reach it. Below it, each fade loses more digits. So if values are that small, and there are a hundred or so fades for each row, a predictor that earlier ones explain exactly can get a coefficient.
 - **A summary that takes no more rows** keeps its coefficients and their standard errors if it has an intercept, because fading stops when the root of its total weight is down to the row count times 2e-308. Values that are far smaller than 1 have lost digits by then. Without an intercept, all of its values lose their digits at the lower limit, and end as zeros.
 
 With a dozen predictors, a fade takes about 0.2 microseconds, which is less than adding a row. It grows as p².
+
+### A predictor that settles
+A predictor has settled when it stays at one value, as a flag does after a retrofit, and the rows in which it had any other hold less than a millionth of the total weight. They may have faded, or have come with such weights. Without an intercept, only a value of 0 counts. A settled predictor keeps its coefficient, with an ever larger standard error, until it's named redundant in one of two ways. The others are then fitted as if it had been left out, and it's fitted again as soon as it varies.
+
+- **Rounding hides it,** if it has settled at a value other than 0. That's when it varies by less than about 1e-13 of its size, as for any predictor. For a flag of 1, it takes about 6,000 fades of 1%.
+- **It has faded away,** once its spread, times the root of those rows' share of the weight, is less than 1e-280, or less than 1e-280 of the response's weighted length. For a flag of 0, it takes about 63,000 fades of 1%. A share below 2e-308 counts as 0, and a predictor that took a while to settle can be kept a little longer. This drops no predictor that still varies in the heaviest rows, if the values and weights are from 1e-100 to 1e100 in size, or 0.
+
+There are two limits:
+- **A predictor that settles into a relation with others,** and not at a constant, can lose all the digits of its coefficient before rounding hides it. So can the others in that relation, and a settled predictor in the same summary. Without an intercept, two predictors that settle at constants other than 0 are such a relation. Go by the standard errors, which are then huge.
+- **A summary that was written without `means`,** by an earlier build, keeps any error that a settled predictor's coefficient already had, until that predictor varies again or is named redundant.
 
 ## Measuring a saving
 ```stet

@@ -1,7 +1,7 @@
-// Keeps each column's weighted mean, and finds how far new rows lie from it.
+// Keeps each column's weighted mean, and how far the column has settled there.
 //
-// With an intercept, that's the job of the table's first row, and the rows below it only see those
-// deviations. But the table holds a mean to a float's digits. Once a predictor settles at a
+// With an intercept, the table's first row has the means, and the rows below it only see deviations
+// from them. But the table holds a mean to a float's digits. Once a predictor settles at a
 // constant, that error would swamp what its faded rows left. So here a mean is measured from a
 // value that the column has had, and then a row with the same value is exactly 0.
 
@@ -11,22 +11,56 @@ import ./triangle { Fade, Rotation, Triangle }
 // all the rows together. Carries are as in a Triangle.
 pub data Means { root_weight: F64, carry: F64, columns: List<Mean> }
 
-// It stands for `origin + offset / root_weight`.
-pub data Mean { origin: F64, offset: F64 = 0.0, carry: F64 = 0.0 }
+// It stands for `origin + offset / root_weight`. The rows whose value isn't the origin have at most
+// `share` of the weight.
+pub data Mean { origin: F64, offset: F64, carry: F64, share: F64 }
 
-internal fn Means.new(size: Size) -> Means {
-  Means { root_weight: 0.0, carry: 0.0, columns: List.filled(size, Mean { origin: 0.0 }) }
+inline fn Mean.constant(value: F64) -> Mean {
+  Mean { origin: value, offset: 0.0, carry: 0.0, share: 0.0 }
 }
 
-// Returns the means in the first row of a table that has an intercept.
-internal fn Means.of(table: Triangle) -> Means {
-  Means {
-    root_weight: table.cells[0],
-    carry: table.carries[0],
-    columns: List.filled_by(table.size - 1, at => {
-      Mean { origin: 0.0, offset: table.cells[1 + at], carry: table.carries[1 + at] }
-    }),
+internal fn Means.new(size: Size) -> Means {
+  Means { root_weight: 0.0, carry: 0.0, columns: List.filled(size, Mean.constant(0.0)) }
+}
+
+// Makes do with the table of a summary that was written without its means. With no intercept, that
+// doesn't even have the total weight, which is then taken as 1.
+internal fn Means.of(table: Triangle, has_intercept: Bool) -> Means {
+  first = Int(has_intercept)
+  var means = Means(table.size - first)
+  if has_intercept {
+    (means.root_weight, means.carry) = (table.cells[0], table.carries[0])
+  } else if table.cells.any(cell => cell != 0.0) {
+    means.root_weight = 1.0
   }
+
+  for at, edit mean in means.columns {
+    if has_intercept {
+      (mean.offset, mean.carry) = (table.cells[1 + at], table.carries[1 + at])
+    }
+
+    mean.share = guess_share(table, first + at, has_intercept)
+  }
+
+  means
+}
+
+// A column is taken to have faded only as far as it's shorter than values of 1e-40 would make it,
+// or than that share of the response. An unknown weight may account for another 1e-50. The guess
+// is high enough that no predictor which varies by 1e-100 is dropped for it.
+fn guess_share(table: Triangle, column: Int, has_intercept: Bool) -> F64 {
+  (length, response) = (table.column_length(column), table.column_length(table.size - 1))
+  usual = if has_intercept {
+    1e-40 * min(table.at(0, 0), response)
+  } else {
+    1e-90 * min(1.0, response)
+  }
+
+  if length == 0.0 or length >= usual { return 1.0 }
+
+  // A column's mean can't make up more of its length than its rows do of the weight.
+  of_mean = if has_intercept { table.at(0, column).abs() } else { 0.0 }
+  min(max(length / usual, of_mean / length).powi(2), 1.0)
 }
 
 // Sets the first row of a table that has an intercept.
@@ -45,7 +79,7 @@ internal simd fn Means.add(edit self, edit values: [F64], root_weight: F64) {
 
   join = @join(root_weight)
   for at, edit mean in @columns {
-    (mean, values[at]) = join.apply(mean, Mean { origin: values[at] })
+    (mean, values[at]) = join.apply(mean, Mean.constant(values[at]))
   }
 }
 
@@ -79,29 +113,47 @@ inline fn Means.join(edit self, other_root: F64) -> Join {
 // The origin moves to the other's if that's under half as far from the new mean. Each move is
 // rounded, so it mustn't go back and forth between two that are about as good.
 inline fn Join.apply(self, own: Mean, other: Mean) -> (Mean, F64) {
-  own_moved = own.offset_from(other.origin, @own_root)
-  other_moved = other.offset_from(own.origin, @other_root)
-  if_kept = @rotation.cosine * own.offset + @rotation.sine * other_moved
-  if_moved = @rotation.cosine * own_moved + @rotation.sine * other.offset
-  (origin, own_offset, other_offset) = if 2.0 * if_moved.abs() < if_kept.abs() {
-    (other.origin, own_moved, other.offset)
+  own_moved = own.measured_from(other.origin, @own_root)
+  other_moved = other.measured_from(own.origin, @other_root)
+  if_kept = @rotation.cosine * own.offset + @rotation.sine * other_moved.offset
+  if_moved = @rotation.cosine * own_moved.offset + @rotation.sine * other.offset
+  (ours, theirs) = if 2.0 * if_moved.abs() < if_kept.abs() {
+    (own_moved, other)
   } else {
-    (own.origin, own.offset, other_moved)
+    (own, other_moved)
   }
 
-  (offset, carry, deviation) = @rotation.apply(own_offset, own.carry, other_offset)
-  (Mean { origin, offset, carry }, deviation)
+  (offset, carry, deviation) = @rotation.apply(ours.offset, ours.carry, theirs.offset)
+  sum = @rotation.cosine.powi(2) * ours.share + @rotation.sine.powi(2) * theirs.share
+
+  // A smaller share could be rounded back to itself for ever, and is slow to multiply.
+  share = if sum < F64.smallest_normal() { 0.0 } else { min(sum, 1.0) }
+  (Mean { origin: ours.origin, offset, carry, share }, deviation)
 }
 
-// This is infinite if a light row's huge value is taken as the origin of heavy ones. The other
-// origin is then the nearer.
-inline fn Mean.offset_from(self, origin: F64, root_weight: F64) -> F64 {
+// The offset is infinite if a light row's huge value is taken as the origin of heavy ones. The
+// other origin is then the nearer.
+inline fn Mean.measured_from(self, origin: F64, root_weight: F64) -> Mean {
   distance = @origin - origin
-  if distance.is_finite() {
-    @offset + root_weight * distance
+  shift = if distance.is_finite() {
+    root_weight * distance
   } else {
-    @offset + root_weight * @origin - root_weight * origin
+    root_weight * @origin - root_weight * origin
   }
+
+  Mean {
+    ..self,
+    origin,
+    offset: @offset + shift,
+    share: if distance == 0.0 { @share } else { 1.0 },
+  }
+}
+
+// Returns the share of the weight that tells each of a table's columns from a constant. Without an
+// intercept, a constant is a real predictor unless it's 0.
+internal fn Means.varying_shares(self, has_intercept: Bool) -> List<F64> {
+  List.filled(Int(has_intercept), 1.0)
+    + @columns.map(mean => if has_intercept or mean.origin == 0.0 { mean.share } else { 1.0 })
 }
 
 internal fn Means.fade(edit self, fade: Fade) {
@@ -123,6 +175,7 @@ pub spec fn are_plausible_means(size: Int, means: Means, rows: Int, max_value: F
       (means.root_weight * mean.origin).abs() <= 1e4 * max_value * F64(rows).sqrt()
         and mean.offset.abs() <= 1e4 * max_value * F64(rows).sqrt()
         and mean.carry.abs() <= 1e4 * max_value * F64(rows).sqrt()
+        and 0.0 <= mean.share <= 1.0
     }
 }
 
@@ -137,5 +190,6 @@ internal fn Means.could_come_from(self, size: Size, rows: Int, max_value: F64) -
     (@root_weight * mean.origin).abs() <= limit
       and mean.offset.abs() <= limit
       and mean.carry.abs() <= limit
+      and 0.0 <= mean.share <= 1.0
   })
 }

@@ -112,9 +112,7 @@ pub fn Summary.new(predictors: [Text], has_intercept: Bool = true) -> Summary fa
   }
 }
 
-fn Summary.known_means(self) -> Means {
-  @means else if @has_intercept { Means.of(@table) } else { Means(@table.size) }
-}
+fn Summary.known_means(self) -> Means { @means else Means.of(@table, @has_intercept) }
 
 fn column_count(predictors: [Text], has_intercept: Bool) -> Size {
   Int(has_intercept) + predictors.size + 1
@@ -298,13 +296,15 @@ pub fn Summary.merge(edit self, other: Summary) fails Problem {
 fn Summary.fold_in(edit self, other: Summary) {
   claim identical(self, Summary { ..old self, table: @table, means: @means })
 
+  var means = @known_means()
+  deviations = means.merge(other.known_means())
   @table.merge(other.table, from_row: Int(@has_intercept))
   if @has_intercept {
-    var means = @known_means()
-    @table.fold(means.merge(other.known_means()))
+    @table.fold(deviations)
     means.write_to(edit @table)
-    @means = means
   }
+
+  @means = means
 }
 
 // Why a fade was refused. It isn't among Problem's cases, so that a caller's match on a Problem
@@ -561,7 +561,8 @@ fn Summary.fit_of(self, system: System, chosen: [Text]) -> Fit fails Problem {
 }
 
 fn Summary.system_for(self, chosen: [Text], tolerance: Tolerance) -> System fails Problem {
-  System(@table, @columns_of(chosen), @has_intercept, @accepted_rows, tolerance)
+  shares = @known_means().varying_shares(@has_intercept)
+  System(@table, shares, @columns_of(chosen), @has_intercept, @accepted_rows, tolerance)
 }
 
 // Returns the table's column for the intercept, if there is one, and then for each chosen

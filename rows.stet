@@ -56,7 +56,8 @@ pub fn Batch.fold_into(self, edit table: Triangle, edit means: Means, positions:
     tables.finish()
     for lane in 0..lane_count {
       tables.merge_into(lane, edit table)
-      if has_intercept { table.fold(means.merge(lane_means[lane])) }
+      deviations = means.merge(lane_means[lane])
+      if has_intercept { table.fold(deviations) }
     }
   } else {
     for at in positions {
@@ -76,9 +77,9 @@ inline fn Batch.weigh(self, at: Int, edit row: [F64], edit means: Means, has_int
   root = @weight_at(at).sqrt()
   for column, value in @values_at(at) { row[column] = value }
   row[@width] = @responses[at]
-  if has_intercept {
-    means.add(edit row, root)
-  } else {
-    for edit value in row { value *= root }
-  }
+  means.add(edit row, root)
+  if has_intercept { return }
+
+  for column, value in @values_at(at) { row[column] = root * value }
+  row[@width] = root * @responses[at]
 }

@@ -31,9 +31,11 @@ pub type System {
 data Scale { length: F64, exponent: Int }
 
 // Takes the given columns of a table that stands for `rows` rows, and leaves out each one that
-// those before it explain.
+// those before it explain, or that has faded away. For each of the table's columns, `shares` has
+// the share of the weight that it varies in.
 pub fn System.new(
   source: Triangle,
+  shares: [F64],
   columns: [Int],
   has_intercept: Bool,
   rows: Int,
@@ -61,10 +63,12 @@ pub fn System.new(
   var system = System { table, scales, rows, has_intercept, is_fitted: [], diagonals: [] }
   for column in 0..columns.size {
     // With n rows, any n fitted columns explain all the others, whatever the rounding.
-    is_explained = system.degrees_of_freedom() == 0 or system.is_explained(column, tolerance)
+    is_redundant = system.degrees_of_freedom() == 0
+      or system.has_faded_away(column, shares[columns[column]])
+      or system.is_explained(column, tolerance)
     system.diagonals.push(system.table.at(column, column))
-    if is_explained { system.table.leave_out(column) }
-    system.is_fitted.push(not is_explained)
+    if is_redundant { system.table.leave_out(column) }
+    system.is_fitted.push(not is_redundant)
   }
 
   system
@@ -74,6 +78,20 @@ pub fn System.new(
 // row holds all that the mean adds to a column, so the rows below it hold the rest.
 fn System.spread(self, column: Int) -> F64 {
   @table.column_length(column, from_row: Int(@has_intercept))
+}
+
+// A column has settled once it varies in less than this share of the weight.
+const settled_share = 1e-6
+
+// This leaves 28 digits to spare at each end of a float's range.
+const least_trace = 1e-280
+
+// A settled column's trace is about the size of its cells in the heavy rows, and its coefficient
+// stops following those rows if they underflow. Its standard error goes by the response's length
+// over its spread, and mustn't overflow.
+fn System.has_faded_away(self, column: Int, share: F64) -> Bool {
+  trace = (share.sqrt() * @spread(column)).ldexp(@scales[column].exponent)
+  share < settled_share and trace < least_trace * max(1.0, @length(@response()).float())
 }
 
 // A column's diagonal cell is the length of the part that the earlier columns don't explain.

@@ -56,11 +56,13 @@ test "a predictor that stays at 0 keeps its coefficient, until its rows have fad
 
     expect_to_read_back(summary)
     expect agrees(coefficient(summary.fit_subset(["x"]), "x"), 2.0, 2)
-    if at <= 13_000 { expect agrees(coefficient(summary.fit(), "night"), 5.0, 2) }
 
-    // On the way, its standard error really is too large for a float.
-    if at == 13_750 { expect summary.fit() fails :out_of_range }
-    if at >= 14_500 { expect summary.fit().redundant() == ["night"] }
+    // By then, the nights have about 1e-280 of the weight.
+    if at <= 6150 {
+      expect agrees(coefficient(summary.fit(), "night"), 5.0, 2)
+    } else {
+      expect summary.fit().redundant() == ["night"]
+    }
   }
 }
 

@@ -124,7 +124,8 @@ test "a summary is written in no more bytes after many rows" {
 const with_means = """
   \{"predictors":["a"],"has_intercept":true,"accepted_rows":2,"rejected_rows":0,
   "cells":[2,42,500,2,2,0],"means":\{"root_weight":2,"carry":0,"columns":[
-  \{"origin":20,"offset":2,"carry":0},\{"origin":249,"offset":2,"carry":0}]}}
+  \{"origin":20,"offset":2,"carry":0,"share":0.5},
+  \{"origin":249,"offset":2,"carry":0,"share":0.5}]}}
   """
 
 fn without_means(text: Str) -> Text { text.cut_text(`,"means"`).0 + "}" }
@@ -153,14 +154,16 @@ test "a build that skips the means reads the same fit" (samples: Samples, has_in
 
 test "means that no rows could have made are refused" {
   (sound, damaged) = each(
-    (`{"origin":20,"offset":2,"carry":0},`, ""),
+    (`{"origin":20,"offset":2,"carry":0,"share":0.5},`, ""),
     (`"root_weight":2`, `"root_weight":-2`),
     (`"root_weight":2`, `"root_weight":1e300`),
-    (`"carry":0,`, `"carry":-2,`),
+    (`"carry":0,"columns"`, `"carry":-2,"columns"`),
     (`"origin":20`, `"origin":"NaN"`),
     (`"origin":20`, `"origin":1e300`),
     (`"offset":2`, `"offset":-1e300`),
-    (`"carry":0}`, `"carry":1e300}`),
+    (`"carry":0,"share"`, `"carry":1e300,"share"`),
+    ("0.5", "-0.5"),
+    ("0.5", "1.5"),
   )
 
   expect json.try_decode<Summary>(with_means.replace(sound, damaged)) is none
