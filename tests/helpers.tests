@@ -1,3 +1,4 @@
+import json
 import rowfit { Fit, Prediction, Summary, Uncertainty }
 
 pub data Row { values: List<F64>, response: F64, weight: F64 = 1.0 }
@@ -91,6 +92,11 @@ pub fn Sample.row(self) -> Row {
 pub fn doubled(take summary: Summary, doublings: Size) -> Summary {
   for _ in 0..doublings { summary.merge(copy summary) }
   summary
+}
+
+// Returns a summary as an earlier build would have written it.
+pub fn reread_without_means(summary: Summary) -> Summary {
+  json.decode<Summary>(json.encode(summary).cut_text(`,"means"`).0 + "}")
 }
 
 // Five rows of one predictor, whose fit is 10 + 2.2 x.

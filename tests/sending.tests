@@ -3,8 +3,8 @@ import codec
 import json
 import rowfit { Summary }
 import ./helpers {
-  Samples, add_as_batch, agrees, coefficient, doubled, expect_same_fit, rows_of, sample_names,
-  standard_error, summary_of,
+  Samples, add_as_batch, agrees, coefficient, doubled, expect_same_fit, reread_without_means,
+  rows_of, sample_names, standard_error, summary_of,
 }
 import ./model { exact_fit }
 
@@ -128,10 +128,10 @@ const with_means = """
   \{"origin":249,"offset":2,"carry":0,"share":0.5}]}}
   """
 
-fn without_means(text: Str) -> Text { text.cut_text(`,"means"`).0 + "}" }
-
 test "a summary takes rows and shards alike, whether or not it was written with its means" {
-  var summary = json.decode<Summary>(each(with_means, without_means(with_means)))
+  var summary = json.decode<Summary>(with_means)
+  if each(false, true) { summary = reread_without_means(summary) }
+
   later = rows_of([[22.0, 200.0], [22.0, 200.0], [22.0, 200.0]])
   summary.fade(0.5)
   match each("added", "merged in", "merged into") {
@@ -149,7 +149,7 @@ test "a summary takes rows and shards alike, whether or not it was written with 
 
 test "a build that skips the means reads the same fit" (samples: Samples, has_intercept: Bool) {
   sent = summary_of(sample_names, samples.map(sample => sample.row()), has_intercept)
-  expect json.decode<Summary>(without_means(json.encode(sent))).fit() == sent.fit()
+  expect reread_without_means(sent).fit() == sent.fit()
 }
 
 test "means that no rows could have made are refused" {

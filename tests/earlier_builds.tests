@@ -1,0 +1,83 @@
+// A summary that was written without its means doesn't say how far its predictors had settled.
+
+import bytes
+import codec
+import json
+import rowfit { Summary }
+import ./helpers {
+  Row, agrees, coefficient, line_rows, reread_without_means, rounds_to, summary_of,
+}
+
+// The flag has been 0 for 2,071 rows, with a fade by 0.5 before each. The build that wrote these
+// couldn't fit them.
+const with_intercept = """
+  \{"predictors":["x","flag"],"has_intercept":true,"accepted_rows":2171,"rejected_rows":0,
+  "cells":[1.414213562373095,3.5745082954469565,0,337.858642554609,3.7931839892746506,0,
+  42.53386603272568,2.716154612436e-312,9.94110207621e-311,8.527974956095036],
+  "carries":[5.551115123125783e-17,2.220446049250313e-16,0,2.842170943040401e-14,0,0,0,0,0,
+  -4.996003610813204e-16]}
+  """
+
+const without_intercept = """
+  \{"predictors":["x","flag"],"has_intercept":false,"accepted_rows":2171,"rejected_rows":0,
+  "cells":[5.212039363887102,0,262.66442069159336,2.716154612436e-312,3.63199059402007e-310,
+  216.88181244201732],"carries":[-7.699386989523916e-17,0,-2.504533285834106e-14,0,0,0]}
+  """
+
+test "a flag that had faded away is redundant once it's read, until it varies again" {
+  (saved, slope) = each((with_intercept, "11.2132"), (without_intercept, "50.3957"))
+  var summary = json.decode<Summary>(saved)
+  expect summary.fit().redundant() == ["flag"] and rounds_to(coefficient(summary.fit(), "x"), slope)
+
+  _ = summary.add([1.0, 0.0], 222.0)
+  expect summary.fit().redundant() == ["flag"]
+  _ = summary.add([1.0, 1.0], 262.0)
+  expect summary.fit().redundant().is_empty()
+}
+
+// The build that wrote this gave the flag 90, where 40 was right.
+test "a flag that had stopped following its rows is redundant once it's read" {
+  hex = [
+    "86f812e12eab44cc79fc8940cdf106aa4c58e87ab6fb3f0000000000000000de3ae60634107b40af9ed1a79b52a31c",
+    "26c7fee32a2c0b1dba6613c07bad51406144666c6167000104f106000000000000a03c000000000000000000000000",
+    "0000203d000000000000000000000000000000000000000000000000",
+  ].join("")
+  saved = codec.from_hex(hex) else panic("it isn't hex")
+  summary = bytes.try_decode<Summary>(saved) else panic("it wasn't read")
+  expect summary.fit().redundant() == ["flag"]
+}
+
+// Values about a mean of 0 look the most like a flag that has faded.
+fn line_in(x_unit: F64, response_unit: F64, weight: F64, mean: F64 = 0.0) -> List<Row> {
+  line_rows.map(row => Row {
+    values: [(row.values[0] - 2.0 + mean) * x_unit],
+    response: row.response * response_unit,
+    weight,
+  })
+}
+
+test "a predictor that varies is kept once it's read, and after more rows, in any units" {
+  sizes = [1e-100, 1.0, 1e100]
+  rows = line_in(each(sizes), each(sizes), each(sizes))
+  var whole = summary_of(["x"], rows, each(true, false))
+  var read_back = reread_without_means(whole)
+  expect read_back.fit() == whole.fit()
+
+  for row in [rows[2], rows[4]] {
+    _ = whole.add(row.values, row.response, row.weight)
+    _ = read_back.add(row.values, row.response, row.weight)
+    expect agrees(coefficient(read_back.fit(), "x"), coefficient(whole.fit(), "x"), 13)
+  }
+}
+
+test "a predictor is kept once it's read if its responses are as tiny, or its rows all as faded" {
+  (unit, factor) = each((1e-310, 1.0), (1.0, 1e-250))
+  var summary = summary_of(["x"], line_in(unit, unit, 1.0), each(true, false))
+  for _ in 0..2 { summary.fade(factor) }
+  expect agrees(coefficient(reread_without_means(summary).fit(), "x"), 2.2, 11)
+}
+
+test "a slope that is too large for a float still fails once it's read" {
+  summary = summary_of(["x"], line_in(1e-90, 1e250, 1.0, mean: 2.0))
+  expect reread_without_means(summary).fit() fails :out_of_range
+}
