@@ -349,3 +349,56 @@ fn scaled_line(x_unit: F64, response_unit: F64) -> Summary {
 
   summary_of(["x"], rows)
 }
+
+// One light row has the flag's only other value. Its spread is that value times the root of its
+// weight, and the response's length is `response`.
+fn one_off(value: F64, weight: F64, response: F64, has_intercept: Bool) -> Summary {
+  rows = [Row { values: [0.0], response }, Row { values: [value], response: 0.0, weight }]
+  summary_of(["flag"], if each(false, true) { rows } else { rows.reversed() }, has_intercept)
+}
+
+test "a predictor has faded away just below the limit that README.md gives, and not above it" {
+  (value, response, limit) = each((1.0, 0.001, 1e-280), (1e-100, 1.0, 1e-180), (1.0, 1e100, 1e-180))
+  (times, is_redundant) = each((0.9, true), (1.1, false))
+  summary = one_off(value, times * limit, response, each(true, false))
+  expect summary.fit().redundant().has("flag") == is_redundant
+}
+
+test "a tiny predictor has settled just below a millionth of the weight, and not above it" {
+  (weight, is_redundant) = each((0.9e-6, true), (1.1e-6, false))
+  summary = one_off(1e-290, weight, 1e-290, each(true, false))
+  expect summary.fit().redundant().has("flag") == is_redundant
+}
+
+test "without an intercept, a constant other than 0 is a real predictor" {
+  rows = rows_of([[0.0, 1.0], [2.0, 5.0]])
+  var summary = summary_of(["flag"], rows, has_intercept: false)
+  halve(edit summary, 3000)
+  _ = summary.add([2.0], 7.0)
+  expect agrees(coefficient(summary.fit(), "flag"), 3.5, 14)
+}
+
+test "a flag can settle at the largest float, from the other end of the range" {
+  largest = F64.max_value()
+  rows = [(-largest, 250.0, 1e-60), (largest, 200.0, 1e-40), (largest, 220.0, 1e-40)]
+  var summary = Summary(["flag"])
+  for (value, response, weight) in rows {
+    each(Arrival.all).add(edit summary, [Row { values: [value], response, weight }])
+  }
+
+  expect agrees(coefficient(summary.fit(), "flag"), -20.0 / largest, 13)
+}
+
+test "a flag that had faded away has its coefficient once it varies again" {
+  settled = each(0.0, 1.0)
+  var summary = Summary(["x", "flag"]), fresh = Summary(["x", "flag"])
+  for at in 0..=2400 { add_reading(edit summary, at, 0.5, settled) }
+  expect summary.fit().redundant() == ["flag"]
+
+  for at in 0..=100 {
+    add_reading(edit summary, at, 0.5, settled)
+    add_reading(edit fresh, at, 0.5, settled)
+  }
+
+  expect agrees(coefficient(summary.fit(), "flag"), coefficient(fresh.fit(), "flag"), 13)
+}
