@@ -168,9 +168,9 @@ fn repeated(rows: [Row], repeats: Size) -> List<Row> {
 }
 
 // Returns the fit without its redundant terms, and the positions of the others.
-fn kept_part(fit: Fit) -> (Fit, List<Int>) {
+fn kept_part(fit: Fit, columns: [Text]) -> (Fit, List<Int>) {
   terms = fit.terms.filter(term => term.estimate is not none)
-  (Fit { ..fit, terms }, terms.filter_map(term => names.find(term.name)))
+  (Fit { ..fit, terms }, terms.filter_map(term => columns.find(term.name)))
 }
 
 type Decades = Int where 0 <= it <= 20
@@ -203,7 +203,7 @@ test "predictors that settle at any constants have the exact fit, until rounding
 
   var chosen = copy names
   rng.shuffle(edit chosen)
-  (fit, kept) = kept_part(summary.fit_subset(chosen))
+  (fit, kept) = kept_part(summary.fit_subset(chosen), names)
   expect_same_fit(fit, exact_fit(names, all_rows, kept, repeats: repeats), digits: 9, floor: 1.0)
   for era, column in [1, 3] {
     if weights[era].sqrt() > 1e-12 * (constants[era].abs() + 1.0) { expect kept.has(column) }
@@ -238,7 +238,7 @@ test "rows of very different weights can be mixed in any shards and batches" (
 
   var chosen = copy names
   rng.shuffle(edit chosen)
-  (fit, kept) = kept_part(summary.fit_subset(chosen))
+  (fit, kept) = kept_part(summary.fit_subset(chosen), names)
   expect kept.size == 3
   expect_same_fit(fit, exact_fit(names, light + heavy + heavy, kept), digits: 9, floor: 1.0)
 }
@@ -401,4 +401,59 @@ test "a flag that had faded away has its coefficient once it varies again" {
   }
 
   expect agrees(coefficient(summary.fit(), "flag"), coefficient(fresh.fit(), "flag"), 13)
+}
+
+type Faintness = Int where 26 <= it <= 200
+
+// x and z have so few values that a few rows often lie on one line. The later ones may all do so.
+fn coarse_rows(edit rng: Rng, count: Size, is_earlier: Bool, is_tied: Bool) -> List<Row> {
+  List.filled_by(count, at => {
+    x = F64(rng.below(3))
+    z = if is_tied { 2.0 * x + 3.0 } else { F64(rng.below(3)) }
+    flag = if is_earlier { F64(1 + at % 2) } else { 0.0 }
+    Row { values: [x, z, flag], response: 100.0 + 40.0 * flag + 20.0 * rng.float() }
+  })
+}
+
+test "a settled predictor is right or redundant while others fall into a relation" (
+  seed: u16,
+  decades: Faintness,
+  arrival: Arrival,
+  is_always_tied: Bool,
+  is_together: Bool,
+) {
+  var rng = random.new(seed)
+  earlier = faded(coarse_rows(edit rng, 12, true, false), F64(10).powi(-decades))
+  later = coarse_rows(edit rng, 4, false, true) + coarse_rows(edit rng, 96, false, is_always_tied)
+
+  // The flag can come anywhere in the summary, and anywhere in the fit.
+  var order: List<Int> = [0, 1, 2], chosen: List<Text> = ["x", "z", "flag"]
+  rng.shuffle(edit order)
+  columns = order.map(at => chosen[at])
+  rows = (earlier + later).map(row => Row { ..row, values: order.map(at => row.values[at]) })
+  rng.shuffle(edit chosen)
+
+  cut = if is_together { 0 } else { earlier.size }
+  var summary = summary_of(columns, rows[..cut])
+  arrival.add(edit summary, rows[cut..])
+  (fit, kept) = kept_part(summary.fit_subset(chosen), columns)
+  expect_same_fit(fit, exact_fit(columns, rows, kept), digits: 4, floor: 1.0)
+}
+
+test "a shift that stopped long ago has no wrong coefficient, when two others share its hours" {
+  var summary = Summary(["day", "evening", "night"]), rng = random.new(1)
+  for at in 0..1500 {
+    shift = at % if at < 100 { 3 } else { 2 }
+    summary.fade(0.9)
+    _ = summary.add(
+      List.filled_by(3, column => F64(Int(column == shift))),
+      100.0 + 40.0 * F64(shift) + if at < 100 { 0.0 } else { rng.normal() },
+    )
+
+    // Every night had 180.
+    fit = summary.fit_subset(["evening", "night"])
+    if at >= 100 and fit.estimate("night") is some(night) {
+      expect (intercept(fit) + night.coefficient).is_near(180.0, 1e-4)
+    }
+  }
 }
