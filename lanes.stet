@@ -3,7 +3,7 @@
 // Each rotation of a row has to wait for the square root and the division of the one before it.
 // Rows that go to different tables don't wait for each other.
 
-import ./triangle { Rotation, Triangle, cell_count }
+import ./triangle { Rotation, cell_count }
 
 pub const lane_count = 16
 
@@ -49,16 +49,17 @@ pub fn Lanes.finish(edit self) {
   while @waiting_rows != 0 { @fold(zeros) }
 }
 
-// Merges a finished lane into the last columns of a table, in the order that Triangle.merge does.
-pub fn Lanes.merge_into(self, lane: Int, edit table: Triangle) {
-  require table.size >= @waiting.size
-  claim table.size == old table.size
-
-  var end = @cells.size
-  for length in 1..=@waiting.size {
-    table.fold(@cells[end - length..end].map(cell => cell[lane]))
-    end -= length
+// Returns a finished lane's rows, as those of a table of that size whose first ones may be unused.
+pub fn Lanes.rows(self, lane: Int, size: Size) -> List<List<F64>> {
+  var rows = List.filled(size, List.filled(size, 0.0)), cell = 0
+  for row in size - @waiting.size..size {
+    for column in row..size {
+      rows[row][column] = @cells[cell][lane]
+      cell += 1
+    }
   }
+
+  rows
 }
 
 simd fn rotate_in(edit cells: [Vector], edit carries: [Vector], edit values: [Vector]) {

@@ -9,7 +9,7 @@ part baseline
 import bytes { Bytes }
 import json { Json }
 import ./means { are_plausible_means }
-import ./rows { Batch }
+import ./rows { Batch, fold_shard }
 import ./screening { has_bad_value, is_flawed, is_usable, max_weighted_value, screen }
 import ./solving { Forecast, System }
 import ./straying { NewRows, Relation, is_redundant_predictor, relations_in, strayed_columns }
@@ -297,13 +297,7 @@ fn Summary.fold_in(edit self, other: Summary) {
   claim identical(self, Summary { ..old self, table: @table, means: @means })
 
   var means = @known_means()
-  deviations = means.merge(other.known_means())
-  @table.merge(other.table, from_row: Int(@has_intercept))
-  if @has_intercept {
-    @table.fold(deviations)
-    means.write_to(edit @table)
-  }
-
+  fold_shard(edit @table, edit means, other.table.rows(), other.known_means())
   @means = means
 }
 

@@ -55,17 +55,31 @@ pub fn Batch.fold_into(self, edit table: Triangle, edit means: Means, positions:
 
     tables.finish()
     for lane in 0..lane_count {
-      tables.merge_into(lane, edit table)
-      deviations = means.merge(lane_means[lane])
-      if has_intercept { table.fold(deviations) }
+      fold_shard(edit table, edit means, tables.rows(lane, table.size), lane_means[lane])
     }
   } else {
     for at in positions {
       @weigh(at, edit row, edit means, has_intercept)
       table.fold(row)
     }
-  }
 
+    if has_intercept { means.write_to(edit table) }
+  }
+}
+
+// Folds in the rows of another table, which has these means. They stand in for an intercept's row.
+pub fn fold_shard(
+  edit table: Triangle,
+  edit means: Means,
+  take rows: List<List<F64>>,
+  other: Means,
+) {
+  claim table.size == old table.size
+
+  deviations = means.merge(other)
+  has_intercept = table.size > deviations.size
+  if has_intercept { rows[0] = [0.0] + deviations }
+  table.fold_all(rows)
   if has_intercept { means.write_to(edit table) }
 }
 

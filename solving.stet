@@ -52,13 +52,13 @@ pub fn System.new(
     Scale { length, exponent }
   })
 
-  // The last row goes first, for the same reason as in Triangle.merge.
   var table = Triangle.new(all_columns.size)
-  for row in reverse 0..source.size {
-    table.fold(List.filled_by(all_columns.size, at => {
-      source.at(row, all_columns[at]).ldexp(-scales[at].exponent)
-    }))
-  }
+  table.fold_all(List.filled_by(source.size, row => {
+    List.filled_by(
+      all_columns.size,
+      at => source.at(row, all_columns[at]).ldexp(-scales[at].exponent),
+    )
+  }))
 
   var system = System { table, scales, rows, has_intercept, is_fitted: [], diagonals: [] }
   for column in 0..columns.size {

@@ -178,31 +178,51 @@ pub fn Triangle.fold(edit self, take values: List<F64>) {
   rotate_in(edit @cells[start..], edit @carries[start..], edit values)
 }
 
-// Takes in all the rows that another table stands for.
+// Returns the rows in full, with their zeros.
+pub fn Triangle.rows(self) -> List<List<F64>> {
+  List.filled_by(@size, row => List.filled_by(@size, column => @at(row, column)))
+}
+
+// Rotates full rows into the table, a column at a time, with that column's largest value first.
 //
-// The last goes first, so that each column has its own diagonal before it meets the cells above
-// that. A settled predictor's are far smaller, and would mix heavy rows into light ones.
-pub fn Triangle.merge(edit self, other: Triangle, from_row: Int = 0) {
-  require other.size == @size
+// A heavy row can have a tiny value, as it does for a settled predictor. If that became the pivot,
+// the light rows would be mixed with a heavy one, and lose their digits.
+pub fn Triangle.fold_all(edit self, take rows: List<List<F64>>) {
   claim @size == old @size
 
-  for row in reverse from_row..other.size { @fold(copy other.row(row)) }
+  rotate_all_in(edit @cells, edit @carries, edit rows, @size)
+}
+
+simd fn rotate_all_in(edit cells: [F64], edit carries: [F64], edit rows: [List<F64>], size: Size) {
+  var start = 0
+  for column in 0..size {
+    end = start + size - column
+    if rows.find_max_by(row => row[column].abs()) is some(largest) { rows.swap(0, largest) }
+    for edit row in rows {
+      rotate(edit cells[start..end], edit carries[start..end], edit row[column..])
+    }
+
+    start = end
+  }
 }
 
 simd fn rotate_in(edit cells: [F64], edit carries: [F64], edit values: [F64]) {
   var start = 0
   for column in 0..values.size {
-    edit rest = values[column..]
-    edit row = cells[start..start + rest.size]
-    edit carried = carries[start..start + rest.size]
-    start += rest.size
-    if rest[0] == 0.0 { continue }
+    end = start + values.size - column
+    rotate(edit cells[start..end], edit carries[start..end], edit values[column..])
+    start = end
+  }
+}
 
-    rotation = Rotation.of(row[0], rest[0])
-    (row[0], carried[0], _) = rotation.apply(row[0], carried[0], rest[0])
-    for at in 1..rest.size {
-      (row[at], carried[at], rest[at]) = rotation.apply(row[at], carried[at], rest[at])
-    }
+// Rotates the first of the values into a row's diagonal, and leaves the rest for the rows below.
+inline fn rotate(edit row: [F64], edit carries: [F64], edit values: [F64]) {
+  if values[0] == 0.0 { return }
+
+  rotation = Rotation.of(row[0], values[0])
+  (row[0], carries[0], _) = rotation.apply(row[0], carries[0], values[0])
+  for at in 1..values.size {
+    (row[at], carries[at], values[at]) = rotation.apply(row[at], carries[at], values[at])
   }
 }
 

@@ -37,7 +37,7 @@ test "a long run of rows is all kept, and so is its precision" {
   count = 327_687
   var triangle = Triangle.new(2), merged = Triangle.new(2)
   for _ in 0..count { triangle.fold([1.0, 0.1]) }
-  merged.merge(triangle)
+  merged.fold_all(triangle.rows())
   for table in [triangle, merged] {
     expect (table.at(0, 0) / F64(count).sqrt()).is_near(1.0, 1e-15)
     expect (table.at(0, 1) / table.at(0, 0)).is_near(0.1, 1e-16)
