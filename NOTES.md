@@ -1,7 +1,7 @@
 # Notes
 
 ## Open questions
-None.
+- **Is the first limit on rule 18 acceptable?** The ticket lets a predictor that settles into a relation lose digits. While a fit still keeps it, its error passes to the other coefficients, and a flag that settled at the same time was off by 4%. I took that as the same limit. Once it's redundant or left out, the flag is right or redundant.
 
 ## Rules that must always hold
 1. The coefficients, standard errors and fit of any subset are those of weighted least squares on the accepted rows, even where summing squares would have lost them.
@@ -21,7 +21,7 @@ None.
 15. A faded summary answers as if its rows had come with the faded weights. The limit on this rule is that, with an intercept, fading stops when the root of the total weight is down to the row count times 2e-308. Rule 10 would fail further down, where a float loses the intercept before it loses a large constant.
 16. Fading changes neither row count.
 17. With an intercept, rows whose gaps are like the baseline's own don't stray, however it was faded.
-18. With an intercept, a predictor that settles at a constant has its right coefficient or is named redundant, however far its earlier rows fade. With or without one, it never makes the fit fail. The limits on this rule are a predictor that settles into a relation with others, which can cost settled ones their digits too, and a summary that was written without `means`.
+18. With an intercept, a predictor that settles at a constant has its right coefficient or is named redundant, however far its earlier rows fade. With or without one, it never makes the fit fail. The limits on this rule are a predictor that settles into a relation with others, which can cost the others their digits too for as long as it's kept, and a summary that was written without `means`.
 19. The rule for a predictor that has faded away, which README.md gives, drops none that still varies in the heaviest rows, if the values and weights are from 1e-100 to 1e100 in size, or 0.
 
 ## Other rules

@@ -15,7 +15,7 @@ pub type Lanes {
   cells: List<Vector>,
   carries: List<Vector>,
   waiting: List<Vector>,
-  waiting_rows: Int,
+  pub readonly waiting_rows: Int,
 }
 
 // Says whether lanes are faster than one table. With few rows, merging them at the end takes longer
@@ -31,7 +31,7 @@ pub fn Lanes.new(size: Size) -> Lanes {
   }
 }
 
-// The lanes take the rows by turns.
+// The row goes to lane `waiting_rows`.
 pub inline fn Lanes.fold(edit self, values: [F64]) {
   require values.size == @waiting.size
 

@@ -5,6 +5,7 @@
 // constant, that error would swamp what its faded rows left. So here a mean is measured from a
 // value that the column has had, and then a row with the same value is exactly 0.
 
+import ./swamping { is_swamped }
 import ./triangle { Fade, Rotation, Triangle }
 
 // There's a column for each predictor, and then one for the response. The root weight is that of
@@ -12,7 +13,7 @@ import ./triangle { Fade, Rotation, Triangle }
 pub data Means { root_weight: F64, carry: F64, columns: List<Mean> }
 
 // It stands for `origin + offset / root_weight`. The rows whose value isn't the origin have at most
-// `share` of the weight.
+// `share` of the weight. That's 0 if nothing usable is left of them.
 pub data Mean { origin: F64, offset: F64, carry: F64, share: F64 }
 
 inline fn Mean.constant(value: F64) -> Mean {
@@ -146,6 +147,16 @@ inline fn Mean.measured_from(self, origin: F64, root_weight: F64) -> Mean {
     origin,
     offset: @offset + shift,
     share: if distance == 0.0 { @share } else { 1.0 },
+  }
+}
+
+// Gives up on the light rows of each column that they no longer give a coefficient for. This must
+// follow each row or shard that a table with an intercept takes, since the next can hide the signs.
+internal fn Means.drop_swamped(edit self, table: Triangle) {
+  response = @columns.size - 1
+  response_share = @columns[response].share
+  for at, edit mean in @columns[..response] {
+    if is_swamped(table, 1 + at, mean.share, response_share) { mean.share = 0.0 }
   }
 }
 

@@ -39,32 +39,54 @@ pub fn Batch.weight_at(self, at: Int) -> F64 {
   if @weights is some(given) { given[at] } else { 1.0 }
 }
 
+// Lanes aren't checked for swamping, which only comes of weights that are further apart than this.
+const lane_weight_range = 1e16
+
 // Folds in the rows at these positions, which must have passed screening.
 pub fn Batch.fold_into(self, edit table: Triangle, edit means: Means, positions: [Int]) {
   claim table.size == old table.size
 
-  var row = List.filled(@width + 1, 0.0)
-  has_intercept = table.size > row.size
-  if lanes.are_worthwhile(table.size, positions.size) {
-    // Each lane is a shard, with means of its own.
-    var tables = Lanes(row.size), lane_means = List.filled(lane_count, Means(row.size))
-    for turn, at in positions {
-      @weigh(at, edit row, edit lane_means[turn % lane_count], has_intercept)
+  if not lanes.are_worthwhile(table.size, positions.size) {
+    @fold_singly(edit table, edit means, positions)
+    return
+  }
+
+  var least = 0.0
+  for at in positions { least = max(least, @weight_at(at)) }
+  least /= lane_weight_range
+
+  // Each lane is a shard, with means of its own.
+  var row = List.filled(@width + 1, 0.0), lighter = List<Int>()
+  var tables = Lanes(row.size), lane_means = List.filled(lane_count, Means(row.size))
+  for at in positions {
+    if @weight_at(at) < least {
+      lighter.push(at)
+    } else {
+      @weigh(at, edit row, edit lane_means[tables.waiting_rows], table.size > row.size)
       tables.fold(row)
     }
-
-    tables.finish()
-    for lane in 0..lane_count {
-      fold_shard(edit table, edit means, tables.rows(lane, table.size), lane_means[lane])
-    }
-  } else {
-    for at in positions {
-      @weigh(at, edit row, edit means, has_intercept)
-      table.fold(row)
-    }
-
-    if has_intercept { means.write_to(edit table) }
   }
+
+  tables.finish()
+  for lane, shard in lane_means {
+    fold_shard(edit table, edit means, tables.rows(lane, table.size), shard)
+  }
+
+  @fold_into(edit table, edit means, lighter)
+}
+
+fn Batch.fold_singly(self, edit table: Triangle, edit means: Means, positions: [Int]) {
+  claim table.size == old table.size
+
+  has_intercept = table.size > @width + 1
+  for at in positions {
+    var row = List.filled(@width + 1, 0.0)
+    @weigh(at, edit row, edit means, has_intercept)
+    table.fold(row)
+    if has_intercept { means.drop_swamped(table) }
+  }
+
+  if has_intercept { means.write_to(edit table) }
 }
 
 // Folds in the rows of another table, which has these means. They stand in for an intercept's row.
@@ -80,7 +102,10 @@ pub fn fold_shard(
   has_intercept = table.size > deviations.size
   if has_intercept { rows[0] = [0.0] + deviations }
   table.fold_all(rows)
-  if has_intercept { means.write_to(edit table) }
+  if has_intercept {
+    means.drop_swamped(table)
+    means.write_to(edit table)
+  }
 }
 
 // Lays out a row's values and response, scaled by the root of its weight. Least squares on such

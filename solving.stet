@@ -1,5 +1,6 @@
 // Least squares on some of the columns of a triangular table.
 
+import ./swamping { is_swamped }
 import ./triangle { Triangle }
 import ./wide { Wide }
 
@@ -60,11 +61,17 @@ pub fn System.new(
     )
   }))
 
+  // The columns' new order can swamp one too, and leaving another out would hide the signs.
+  own_shares = List.filled_by(columns.size, at => {
+    (share, response_share) = (shares[columns[at]], shares[source.size - 1])
+    if has_intercept and is_swamped(table, at, share, response_share) { 0.0 } else { share }
+  })
+
   var system = System { table, scales, rows, has_intercept, is_fitted: [], diagonals: [] }
   for column in 0..columns.size {
     // With n rows, any n fitted columns explain all the others, whatever the rounding.
     is_redundant = system.degrees_of_freedom() == 0
-      or system.has_faded_away(column, shares[columns[column]])
+      or system.has_faded_away(column, own_shares[column])
       or system.is_explained(column, tolerance)
     system.diagonals.push(system.table.at(column, column))
     if is_redundant { system.table.leave_out(column) }
