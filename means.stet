@@ -84,6 +84,18 @@ internal simd fn Means.add(edit self, edit values: [F64], root_weight: F64) {
   }
 }
 
+// Takes in a row of a table with no intercept, and weighs its values. The origins stay at 0, since
+// any other constant is a real predictor there, and only the shares are kept.
+internal simd fn Means.add_about_zero(edit self, edit values: [F64], root_weight: F64) {
+  require values.size == @columns.size
+
+  join = @join(root_weight)
+  for at, edit mean in @columns {
+    mean.share = join.share(mean.share, if values[at] == 0.0 { 0.0 } else { 1.0 })
+    values[at] *= root_weight
+  }
+}
+
 // Takes in the means of other rows, and returns their weighted deviations.
 internal fn Means.merge(edit self, other: Means) -> List<F64> {
   var deviations = List.filled(@columns.size, 0.0)
@@ -125,11 +137,14 @@ inline fn Join.apply(self, own: Mean, other: Mean) -> (Mean, F64) {
   }
 
   (offset, carry, deviation) = @rotation.apply(ours.offset, ours.carry, theirs.offset)
-  sum = @rotation.cosine.powi(2) * ours.share + @rotation.sine.powi(2) * theirs.share
+  (Mean { origin: ours.origin, offset, carry, share: @share(ours.share, theirs.share) }, deviation)
+}
+
+inline fn Join.share(self, own: F64, other: F64) -> F64 {
+  sum = @rotation.cosine.powi(2) * own + @rotation.sine.powi(2) * other
 
   // A smaller share could be rounded back to itself for ever, and is slow to multiply.
-  share = if sum < F64.smallest_normal() { 0.0 } else { min(sum, 1.0) }
-  (Mean { origin: ours.origin, offset, carry, share }, deviation)
+  if sum < F64.smallest_normal() { 0.0 } else { min(sum, 1.0) }
 }
 
 // The offset is infinite if a light row's huge value is taken as the origin of heavy ones. The
@@ -158,13 +173,6 @@ internal fn Means.drop_swamped(edit self, table: Triangle) {
   for at, edit mean in @columns[..response] {
     if is_swamped(table, 1 + at, mean.share, response_share) { mean.share = 0.0 }
   }
-}
-
-// Returns the share of the weight that tells each of a table's columns from a constant. Without an
-// intercept, a constant is a real predictor unless it's 0.
-internal fn Means.varying_shares(self, has_intercept: Bool) -> List<F64> {
-  List.filled(Int(has_intercept), 1.0)
-    + @columns.map(mean => if has_intercept or mean.origin == 0.0 { mean.share } else { 1.0 })
 }
 
 internal fn Means.fade(edit self, fade: Fade) {

@@ -246,7 +246,7 @@ fn Summary.accept(edit self, batch: Batch, positions: [Int]) {
     accepted_rows: old @accepted_rows + positions.size,
   })
 
-  var means = @known_means()
+  var means = @means.take() else Means.of(@table, @has_intercept)
   batch.fold_into(edit @table, edit means, positions)
   @means = means
   @accepted_rows += positions.size
@@ -555,7 +555,7 @@ fn Summary.fit_of(self, system: System, chosen: [Text]) -> Fit fails Problem {
 }
 
 fn Summary.system_for(self, chosen: [Text], tolerance: Tolerance) -> System fails Problem {
-  shares = @known_means().varying_shares(@has_intercept)
+  shares = List.filled(Int(@has_intercept), 1.0) + @known_means().columns.map(mean => mean.share)
   System(@table, shares, @columns_of(chosen), @has_intercept, @accepted_rows, tolerance)
 }
 

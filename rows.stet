@@ -116,9 +116,5 @@ inline fn Batch.weigh(self, at: Int, edit row: [F64], edit means: Means, has_int
   root = @weight_at(at).sqrt()
   for column, value in @values_at(at) { row[column] = value }
   row[@width] = @responses[at]
-  means.add(edit row, root)
-  if has_intercept { return }
-
-  for column, value in @values_at(at) { row[column] = root * value }
-  row[@width] = root * @responses[at]
+  if has_intercept { means.add(edit row, root) } else { means.add_about_zero(edit row, root) }
 }
