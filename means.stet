@@ -74,25 +74,13 @@ internal fn Means.write_to(self, edit table: Triangle) {
   }
 }
 
-// Takes in a row, and replaces its values with their weighted deviations.
-internal simd fn Means.add(edit self, edit values: [F64], root_weight: F64) {
+// Takes in a row, and replaces its values with what the table is to fold.
+internal simd fn Means.add(edit self, edit values: [F64], root_weight: F64, has_intercept: Bool) {
   require values.size == @columns.size
 
   join = @join(root_weight)
   for at, edit mean in @columns {
-    (mean, values[at]) = join.apply(mean, Mean.constant(values[at]))
-  }
-}
-
-// Takes in a row of a table with no intercept, and weighs its values. The origins stay at 0, since
-// any other constant is a real predictor there, and only the shares are kept.
-internal simd fn Means.add_about_zero(edit self, edit values: [F64], root_weight: F64) {
-  require values.size == @columns.size
-
-  join = @join(root_weight)
-  for at, edit mean in @columns {
-    mean.share = join.share(mean.share, if values[at] == 0.0 { 0.0 } else { 1.0 })
-    values[at] *= root_weight
+    (mean, values[at]) = join.add(mean, values[at], has_intercept)
   }
 }
 
@@ -107,7 +95,7 @@ internal fn Means.merge(edit self, other: Means) -> List<F64> {
 }
 
 // Brings two groups of rows together, whose total weights have these roots.
-data Join { own_root: F64, other_root: F64, rotation: Rotation }
+pub data Join { own_root: F64, other_root: F64, rotation: Rotation }
 
 // Adds the other group's weight.
 inline fn Means.join(edit self, other_root: F64) -> Join {
@@ -119,6 +107,15 @@ inline fn Means.join(edit self, other_root: F64) -> Join {
 
   (@root_weight, @carry, _) = join.rotation.apply(@root_weight, @carry, other_root)
   join
+}
+
+// Returns the mean with one more row, and that row's weighted deviation. Without an intercept, any
+// constant but 0 is a real predictor. So the origin stays there, and only the share is kept.
+pub inline fn Join.add(self, mean: Mean, value: F64, has_intercept: Bool) -> (Mean, F64) {
+  if has_intercept { return @apply(mean, Mean.constant(value)) }
+
+  share = @share(mean.share, if value == 0.0 { 0.0 } else { 1.0 })
+  (Mean { ..mean, share }, @other_root * value)
 }
 
 // Returns the mean of both groups, and the other's weighted deviation.

@@ -51,28 +51,23 @@ pub fn Batch.fold_into(self, edit table: Triangle, edit means: Means, positions:
     return
   }
 
-  var least = 0.0
-  for at in positions { least = max(least, @weight_at(at)) }
-  least /= lane_weight_range
+  var heaviest = 0.0
+  for at in positions { heaviest = max(heaviest, @weight_at(at)) }
+  least = heaviest / lane_weight_range
 
-  // Each lane is a shard, with means of its own.
-  var row = List.filled(@width + 1, 0.0), lighter = List<Int>()
-  var tables = Lanes(row.size), lane_means = List.filled(lane_count, Means(row.size))
-  for at in positions {
-    if @weight_at(at) < least {
-      lighter.push(at)
-    } else {
-      @weigh(at, edit row, edit lane_means[tables.waiting_rows], table.size > row.size)
-      tables.fold(row)
-    }
+  heavy = positions.filter(at => @weight_at(at) >= least)
+  cut = heavy.size - heavy.size % lane_count
+  var tables = Lanes(@width + 1, has_intercept: table.size > @width + 1)
+  for at in heavy[..cut] { tables.add(@values_at(at), @responses[at], @weight_at(at)) }
+  for lane in 0..lane_count {
+    (rows, lane_means) = tables.shard(lane)
+    fold_shard(edit table, edit means, rows, lane_means)
   }
 
-  tables.finish()
-  for lane, shard in lane_means {
-    fold_shard(edit table, edit means, tables.rows(lane, table.size), shard)
+  @fold_singly(edit table, edit means, heavy[cut..])
+  if heavy.size < positions.size {
+    @fold_into(edit table, edit means, positions.filter(at => @weight_at(at) < least))
   }
-
-  @fold_into(edit table, edit means, lighter)
 }
 
 fn Batch.fold_singly(self, edit table: Triangle, edit means: Means, positions: [Int]) {
@@ -80,8 +75,10 @@ fn Batch.fold_singly(self, edit table: Triangle, edit means: Means, positions: [
 
   has_intercept = table.size > @width + 1
   for at in positions {
-    var row = List.filled(@width + 1, 0.0)
-    @weigh(at, edit row, edit means, has_intercept)
+    // Least squares on rows that are scaled by the roots of their weights is weighted least
+    // squares.
+    var row = @values_at(at) + [@responses[at]]
+    means.add(edit row, @weight_at(at).sqrt(), has_intercept)
     table.fold(row)
     if has_intercept { means.drop_swamped(table) }
   }
@@ -106,15 +103,4 @@ pub fn fold_shard(
     means.drop_swamped(table)
     means.write_to(edit table)
   }
-}
-
-// Lays out a row's values and response, scaled by the root of its weight. Least squares on such
-// rows is weighted least squares. With an intercept, they're measured from the means.
-inline fn Batch.weigh(self, at: Int, edit row: [F64], edit means: Means, has_intercept: Bool) {
-  require row.size == @width + 1
-
-  root = @weight_at(at).sqrt()
-  for column, value in @values_at(at) { row[column] = value }
-  row[@width] = @responses[at]
-  if has_intercept { means.add(edit row, root) } else { means.add_about_zero(edit row, root) }
 }

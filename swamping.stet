@@ -21,20 +21,19 @@ pub inline fn is_swamped(table: Triangle, column: Int, share: F64, response_shar
 // and the column's own. Each is measured against the largest below the intercept's row.
 fn largest_product(table: Triangle, column: Int) -> F64 {
   response = table.size - 1
-  (top, response_top) = (largest_cell(table, column), largest_cell(table, response))
-  if top == 0.0 or response_top == 0.0 { return 0.0 }
-
-  var largest = 0.0
-  for row in 1..column {
-    product = (table.at(row, column) / top) * (table.at(row, response) / response_top)
-    largest = max(largest, product.abs())
+  var response_top = 0.0
+  for row in 1..=response {
+    response_top = max(response_top, table.at(row, response).abs())
   }
 
-  largest
-}
+  if response_top == 0.0 { return 0.0 }
 
-fn largest_cell(table: Triangle, column: Int) -> F64 {
-  var largest = 0.0
-  for row in 1..=column { largest = max(largest, table.at(row, column).abs()) }
-  largest
+  var top = table.at(column, column), largest = 0.0
+  for row in 1..column {
+    cell = table.at(row, column).abs()
+    top = max(top, cell)
+    largest = max(largest, cell * (table.at(row, response).abs() / response_top))
+  }
+
+  if largest == 0.0 { 0.0 } else { largest / top }
 }
