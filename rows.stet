@@ -46,37 +46,38 @@ const lane_weight_range = 1e16
 pub fn Batch.fold_into(self, edit table: Triangle, edit means: Means, positions: [Int]) {
   claim table.size == old table.size
 
-  if not lanes.are_worthwhile(table.size, positions.size) {
-    @fold_singly(edit table, edit means, positions)
-    return
+  var rest = copy positions
+  while lanes.are_worthwhile(table.size, rest.size) {
+    var heaviest = 0.0
+    for at in rest { heaviest = max(heaviest, @weight_at(at)) }
+    least = heaviest / lane_weight_range
+    @fold_in_lanes(edit table, edit means, rest.filter(at => @weight_at(at) >= least))
+    rest.retain(at => @weight_at(at) < least)
   }
 
-  var heaviest = 0.0
-  for at in positions { heaviest = max(heaviest, @weight_at(at)) }
-  least = heaviest / lane_weight_range
+  @fold_singly(edit table, edit means, rest)
+}
 
-  heavy = positions.filter(at => @weight_at(at) >= least)
-  cut = heavy.size - heavy.size % lane_count
+fn Batch.fold_in_lanes(self, edit table: Triangle, edit means: Means, positions: [Int]) {
+  claim table.size == old table.size
+
+  cut = positions.size - positions.size % lane_count
   var tables = Lanes(@width + 1, has_intercept: table.size > @width + 1)
-  for at in heavy[..cut] { tables.add(@values_at(at), @responses[at], @weight_at(at)) }
+  for at in positions[..cut] { tables.add(@values_at(at), @responses[at], @weight_at(at)) }
   for lane in 0..lane_count {
     (rows, lane_means) = tables.shard(lane)
     fold_shard(edit table, edit means, rows, lane_means)
   }
 
-  @fold_singly(edit table, edit means, heavy[cut..])
-  if heavy.size < positions.size {
-    @fold_into(edit table, edit means, positions.filter(at => @weight_at(at) < least))
-  }
+  @fold_singly(edit table, edit means, positions[cut..])
 }
 
+// Least squares on rows that are scaled by the roots of their weights is weighted least squares.
 fn Batch.fold_singly(self, edit table: Triangle, edit means: Means, positions: [Int]) {
   claim table.size == old table.size
 
   has_intercept = table.size > @width + 1
   for at in positions {
-    // Least squares on rows that are scaled by the roots of their weights is weighted least
-    // squares.
     var row = @values_at(at) + [@responses[at]]
     means.add(edit row, @weight_at(at).sqrt(), has_intercept)
     table.fold(row)
