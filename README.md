@@ -104,7 +104,7 @@ With a dozen predictors, a fade takes about 0.2 microseconds, which is less than
 A predictor has settled when it stays at one value, as a flag does after a retrofit, and the rows in which it had any other hold less than a millionth of the total weight. They may have faded, or have come with such weights. Without an intercept, only a value of 0 counts. A settled predictor keeps its coefficient, with an ever larger standard error, until it's named redundant in one of three ways. The others are then fitted as if it had been left out, and it's fitted again as soon as it varies.
 
 - **Rounding hides it,** if it has settled at a value other than 0. That's when it varies by less than about 1e-13 of its size, as for any predictor. For a flag of 1, it takes about 6,000 fades of 1%.
-- **It has faded away,** once its spread, times the root of those rows' share of the weight, is less than 1e-280, or less than 1e-280 of the response's weighted length. For a flag of 0, it takes about 63,000 fades of 1%. A share below 2e-308 counts as 0, and a predictor that took a while to settle can be kept a little longer. This drops no predictor that still varies in the heaviest rows, if the values and weights are from 1e-100 to 1e100 in size, or 0.
+- **It has faded away,** once those rows have less than 1e-250 of the weight, or a little later if it took a while to settle. For a flag of 0, that takes about 57,000 fades of 1%. In extreme units it comes sooner: when its spread times the root of that share is less than 1e-280, or less than 1e-280 of the response's weighted length. This drops no predictor that still varies in the heaviest rows, if the values and weights are from 1e-100 to 1e100 in size, or 0.
 - **Other predictors' rounding error has swamped it.** With an intercept, that can happen once those rows have less than 1e-20 of the weight, if the heavy rows keep a relation among the others that they didn't. Three rows that lie on a line can be enough, if they're the first after a deep fade.
 
 There are two limits:

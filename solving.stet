@@ -90,6 +90,9 @@ fn System.spread(self, column: Int) -> F64 {
 // A column has settled once it varies in less than this share of the weight.
 const settled_share = 1e-6
 
+// In ordinary units this is reached first, so a column and its multiples fade away together.
+const least_share = 1e-250
+
 // This leaves 28 digits to spare at each end of a float's range.
 const least_trace = 1e-280
 
@@ -97,6 +100,8 @@ const least_trace = 1e-280
 // stops following those rows if they underflow. Its standard error goes by the response's length
 // over its spread, and mustn't overflow.
 fn System.has_faded_away(self, column: Int, share: F64) -> Bool {
+  if share < least_share { return true }
+
   trace = (share.sqrt() * @spread(column)).ldexp(@scales[column].exponent)
   share < settled_share and trace < least_trace * max(1.0, @length(@response()).float())
 }

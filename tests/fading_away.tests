@@ -57,8 +57,8 @@ test "a predictor that stays at 0 keeps its coefficient, until its rows have fad
     expect_to_read_back(summary)
     expect agrees(coefficient(summary.fit_subset(["x"]), "x"), 2.0, 2)
 
-    // By then, the nights have about 1e-280 of the weight.
-    if at <= 6150 {
+    // By then, the nights have about 1e-250 of the weight.
+    if at <= 5550 {
       expect agrees(coefficient(summary.fit(), "night"), 5.0, 2)
     } else {
       expect summary.fit().redundant() == ["night"]

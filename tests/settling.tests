@@ -358,7 +358,7 @@ fn one_off(value: F64, weight: F64, response: F64, has_intercept: Bool) -> Summa
 }
 
 test "a predictor has faded away just below the limit that README.md gives, and not above it" {
-  (value, response, limit) = each((1.0, 0.001, 1e-280), (1e-100, 1.0, 1e-180), (1.0, 1e100, 1e-180))
+  (value, response, limit) = each((1.0, 1.0, 1e-250), (1e-100, 0.001, 1e-180), (1.0, 1e100, 1e-180))
   (times, is_redundant) = each((0.9, true), (1.1, false))
   summary = one_off(value, times * limit, response, each(true, false))
   expect summary.fit().redundant().has("flag") == is_redundant
@@ -455,5 +455,16 @@ test "a shift that stopped long ago has no wrong coefficient, when two others sh
     if at >= 100 and fit.estimate("night") is some(night) {
       expect (intercept(fit) + night.coefficient).is_near(180.0, 1e-4)
     }
+  }
+}
+
+test "an exact multiple of a flag doesn't take its place as they fade away" {
+  var summary = Summary(["flag", "multiple"], each(true, false))
+  times = each(3.0, -1e9, 1e-9)
+  for at in 0..1200 {
+    flag = F64(Int(at % 2 == 0 and at < 10))
+    summary.fade(0.5)
+    _ = summary.add([flag, times * flag], F64(250 + at % 3))
+    expect summary.fit().redundant().has("multiple")
   }
 }
