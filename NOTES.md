@@ -7,7 +7,7 @@
 1. The coefficients, standard errors and fit of any subset are those of weighted least squares on the accepted rows, even where summing squares would have lost them.
 2. A row with a missing or infinite value changes only the rejection count, and a good row is counted exactly once.
 3. Merged shards give what one stream of all their rows would have given, to within rounding.
-4. A predictor that earlier ones explain, or that has faded away, is named as redundant and has no coefficient, and the others are fitted as if it had been left out.
+4. A predictor that earlier ones explain, or that has faded away or been swamped, is named as redundant and has no coefficient, and the others are fitted as if it had been left out.
 5. There are no standard errors until there are more rows than fitted coefficients, and then every coefficient has one.
 6. A summary doesn't grow with its rows.
 7. A call that fails leaves the summary as it was.
@@ -41,7 +41,7 @@
 - A predictor's length counts in that allowance as at least the row count times 2e-308, since smaller floats are rounded more coarsely. Rule 10 would fail for such values otherwise. Without an intercept, that doesn't apply to the first predictor that isn't 0, since nothing could explain it.
 - Batches and merges can change a fit's last digits, since rows are then rounded in another order.
 - A shard that is merged twice counts twice.
-- A written summary has `carries`: what was rounded off each cell. One without them is read too. A build that doesn't know them skips them in JSON, but refuses them in bytes. The same goes for its `means`, which the next rows are measured from, and which say how far each predictor has settled. One that was read without those gets them when it takes more rows. How far its predictors had settled is then guessed from how short their columns are, so one whose values are below about 1e-120 can be named redundant, unless the responses are tiny too.
+- A written summary has `carries`: what was rounded off each cell. One without them is read too. A build that doesn't know them skips them in JSON, but refuses them in bytes. The same goes for its `means`, which the next rows are measured from, and which say how far each predictor has settled. One that was read without those gets them when it takes more rows. How far its predictors had settled is then guessed from how short their columns are, so one whose values are below about 1e-100 can be named redundant, unless the responses are tiny too.
 - An interval is two-sided, by Student's t with the baseline's degrees of freedom, and its multiplier is right to nine digits. Its level is from 0.5 to 0.999999.
 - A new reading's variance is the expected response's, plus the residual variance over the weight. A saving's is the expected total's, plus the residual variance times the period's total weight.
 - A redundant predictor has strayed if the root mean square of its gaps in the new rows, each times the root of its weight, is more than ten times that in the baseline's. With an intercept, their weighted gap, as README.md gives it, must be more than ten times the baseline's as well. It's named, and the numbers are still given. A gap small enough to be rounding error doesn't count.

@@ -41,7 +41,7 @@ demo/main.stet explains a plant's energy use from a dozen factors, in four shard
 |-|-|
 | `Summary(names, has_intercept: true)` | Starts a summary with no rows. |
 | `add(values, response, weight: 1.0)` | Adds a row, and returns `:accepted`, `:rejected(flaw)` or `:weightless`. |
-| `add_batch(values, responses, weights: none)` | Adds many rows, whose values come one row after another. Give it thousands at a time. |
+| `add_batch(values, responses, weights: none)` | Adds many rows, whose values come one row after another. Give it thousands at a time. Rows whose weights are over 1e16 apart go as separate batches. |
 | `merge(other)` | Takes in a summary with the same predictors, in the same order. |
 | `fade(factor)` | Multiplies the weight of each row so far by a factor that is more than 0 and at most 1. |
 | `fit(tolerance: 1e-9)` | Fits all of the predictors. |
@@ -107,9 +107,10 @@ A predictor has settled when it stays at one value, as a flag does after a retro
 - **It has faded away,** once those rows have less than 1e-250 of the weight, or a little later if it took a while to settle. For a flag of 0, that takes about 57,000 fades of 1%. In extreme units it comes sooner: when its spread times the root of that share is less than 1e-280, or less than 1e-280 of the response's weighted length. This drops no predictor that still varies in the heaviest rows, if the values and weights are from 1e-100 to 1e100 in size, or 0.
 - **Other predictors' rounding error has swamped it.** With an intercept, that can happen once those rows have less than 1e-20 of the weight, if the heavy rows keep a relation among the others that they didn't. Three rows that lie on a line can be enough, if they're the first after a deep fade.
 
-There are two limits:
-- **A predictor that settles into a relation with others,** and not at a constant, can lose all the digits of its coefficient before rounding hides it. So can the other coefficients in a fit that keeps it, even a settled flag's, so leave it out with `fit_subset`. Without an intercept, two predictors that settle at constants other than 0 are such a relation. Go by the standard errors, which are then huge.
-- **A summary that was written without `means`,** by an earlier build, keeps any error that a settled predictor's coefficient already had, until that predictor varies again or is named redundant.
+There are three limits:
+- **A predictor that settles into a relation with others,** and not at a constant, can lose all the digits of its coefficient before rounding hides it. So can the other coefficients in a fit that keeps it, even a settled flag's, so leave it out with `fit_subset`. Its standard error is then huge.
+- **Without an intercept,** a settled predictor never makes a fit fail, but it can lose digits and still be kept. Two that settle at constants other than 0 are in a relation, and swamping isn't looked for.
+- **A summary that was written without `means`,** by an earlier build, keeps any error that a settled predictor's coefficient already had, until that predictor varies again or is named redundant. How far each had settled is guessed from its size, so a flag at 0 can also be kept too long, and stop following the rows.
 
 ## Measuring a saving
 ```stet
@@ -181,8 +182,8 @@ The proofs cover which calls fail, how rows are counted and what an answer conta
 - A fit has one term for each chosen predictor, in order. `redundant()` names exactly those that have no coefficient. `estimate(name)` gives the estimate of the term with that name, and fails only if there's no such term.
 - The degrees of freedom are the accepted rows less the fitted coefficients. They're never negative, because a fit stops keeping predictors once it has a coefficient for each row.
 - Every coefficient in a fit has a standard error if there are more accepted rows than fitted coefficients, and otherwise none has.
-- Saving hands a summary's predictors, intercept, counts and table to the encoder unchanged, and reading takes them from the decoder unchanged. The bytes and JSON in between are only tested, and so is the rule that a summary that you saved can always be read back.
-- Reading refuses a summary exactly if a name is repeated, a count is negative or too large, or the table is malformed. That means the wrong shape, a negative diagonal, a number that is too large or not finite, or more rows in use than were accepted.
+- Saving hands a summary's predictors, intercept, counts, table and means to the encoder unchanged, and reading takes them from the decoder unchanged. The bytes and JSON in between are only tested, and so is the rule that a summary that you saved can always be read back.
+- Reading refuses a summary exactly if a name is repeated, a count is negative or too large, or the table or the means are malformed. That means the wrong shape, a negative diagonal or total weight, a share of the weight outside 0 to 1, a number that is too large or not finite, or more rows in use than were accepted.
 - The size of the table depends only on the number of predictors and on whether there's an intercept.
 - A baseline can be made exactly when its fit can, and its `fit` is that very fit.
 - `predict` needs a row of the right size, with finite values and a positive, finite weight. `compare` needs a period with an intercept, each of the fit's predictors and an accepted row. Both need a level in range, and a baseline with an accepted row. Without one of those the call fails, and gives a true cause. With all of them, it can only fail with `:out_of_range`.
@@ -194,7 +195,7 @@ For fits, predictions and comparisons alike, it's only tested that `:out_of_rang
 ## What's only tested
 None of the arithmetic is proved: what an accepted row, a merge or a fade does to the table, the values in a fit, a prediction or a saving, and which predictors are found redundant or strayed.
 - Fits of generated rows, in any subset and from merged shards, are compared with least squares in exact fractions. So are summaries that were merged up to 2^58 rows. Longley's data gives NIST's certified values to 10 digits, and models of up to 130 predictors give the fit that is worked out by hand.
-- Which predictors are redundant is compared with the rule in exact fractions, at six tolerances, and is the same after offsets of up to ten million are added. One that is explained exactly is tried with offsets of up to 2^52, in units down to the smallest float, and after merges that repeat the rows up to 2^54 times.
+- Which predictors are redundant is compared with the rule in exact fractions, at six tolerances, and is the same after offsets of up to ten million are added. One that is explained exactly is tried with offsets of up to 2^52, in units down to the smallest float, at tiny weights with and without an intercept, and after merges that repeat the rows up to 2^54 times.
 - The default tolerance and the allowance for rounding are tried from just above and just below, the second both for predictors and for R squared. With a tolerance of 0, variation of a trillionth is still found after the rows have been repeated up to 2^55 times.
 - That real rounding error stays within the allowance is tried on long runs of one weight, and on light rows among some up to 1e14 times as heavy. Those are added one by one, in a batch and as shards, and with the summary saved and read back after each.
 - Generated floats of any size give no NaN, no negative standard error and no R squared outside 0 to 1.
@@ -202,6 +203,8 @@ None of the arithmetic is proved: what an accepted row, a merge or a fade does t
 - A summary that was written is accepted when it's read, and has the same fit, also after more rows. There is no checksum, so a number that was changed to another plausible one isn't noticed.
 - Generated mixes of rows, batches, merges, fades and saves are compared with exact fractions on rows with the faded weights, and so are faded baselines and periods. The factors of 100,000 fades multiply to 14 digits, and such a run doesn't make up variation.
 - A faded summary of any floats is accepted when it's read. Fading one predictor, or all of the rows, below what a float holds is tried both in large steps and in small ones.
+- Predictors that settle at a constant are compared with exact fractions, however their rows arrive, in units from 1e-100 to 1e100, and with the earlier rows faded by as much as 1e-1000. Each has its coefficient or is redundant, also beside others that fall into a relation, and one that varies in the heaviest rows is kept. The limits for settling and for fading away are tried from just above and just below.
+- Rows with gaps like a baseline's own don't stray after generated fades, and much larger gaps do.
 - Over a long stream, the coefficients, standard errors, residuals and R squared don't drift, and a redundant predictor is still found. test/long_stream.stet tries millions of rows, and slow/billion_rows.stet a billion. Both also try it with a fade before each row, as a period and as a baseline.
 - Predictions, totals, savings, their standard errors and what has strayed are compared with exact fractions, for any subset of merged shards at three tolerances, and with offsets of up to 1e12. An offset costs about as many digits as it has more than the variation.
 - Rows that keep an exact relation are tried at up to 1e200 times the baseline's spread, in units down to the smallest float, with weights up to 1e14 apart, and with the rows repeated up to 2^50 times. Breaks of a ten-billionth are found, and the allowance is tried from just above and just below.
