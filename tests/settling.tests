@@ -1,6 +1,5 @@
 // A predictor settles when it stops varying, and the rows in which it did vary fade.
 
-import arrays
 import bytes
 import json
 import random { Rng }
@@ -149,7 +148,7 @@ test "a flag that settles at 0 follows later rows, until it's redundant" {
 const names: List<Text> = ["x", "first", "explained", "second"]
 
 // In each era, one more predictor has settled. The rest vary by about 1.
-fn era_rows(edit rng: Rng, era: Int, constants: [F64; 2]) -> List<Row> {
+fn era_rows(edit rng: Rng, era: Int, constants: [F64]) -> List<Row> {
   List.filled_by(6, at => {
     x = F64(10 * at + rng.below(10))
     first = constants[0] + if era < 1 { F64(at % 2) + rng.float() / 4.0 } else { 0.0 }
@@ -185,7 +184,7 @@ test "predictors that settle at any constants have the exact fit, until rounding
   is_long: Bool,
 ) {
   var rng = random.new(seed), summary = Summary(names), all_rows = List<Row>()
-  constants = arrays.map(digits, count => F64(10).powi(count) * (rng.float() - 0.5))
+  constants = digits.map(count => F64(10).powi(count) * (rng.float() - 0.5))
   factors = [F64(10).powi(-decades[0]), F64(10).powi(-decades[1]), 1.0]
   weights = [factors[0] * factors[1], factors[1], 1.0]
   repeats = if is_long { 20 } else { 1 }
