@@ -62,7 +62,7 @@ A `Fit` has an `intercept`, a list of `terms`, `degrees_of_freedom`, `residual_s
 - **Guard a summary that you store or send,** with a checksum of your own. It has none, and reading refuses only the damage that is listed below. A damaged count can be read, and gives wrong standard errors. A shard that is merged twice counts twice.
 - **A summary that was written without `carries`,** by an early build, keeps that build's rounding error, and gets no larger allowance. If its weights were a billion times apart or so, that error can exceed the allowance, and a constant predictor then gets a coefficient, or seems to stray. Rebuild such a summary from its rows, or leave that predictor out with `fit_subset`.
 
-With a dozen predictors, a billion rows took 140 seconds in batches on one core, and 530 one at a time. The demo took 40 seconds for them on four cores, in 10 MB. For p predictors, memory and the time for a row grow as p², and the time for a fit as p³.
+With a dozen predictors, a billion rows took 130 seconds in batches on one core of a busy machine, and 730 one at a time. The demo took 30 seconds for them on four cores, in 10 MB. For p predictors, memory and the time for a row grow as p², and the time for a fit as p³.
 
 ## Fading earlier rows
 ```stet

@@ -1,4 +1,4 @@
-// The size that SPEC.md speaks of. Built with optimization, it takes about 20 minutes.
+// The size that SPEC.md speaks of. Built with optimization, it takes about 25 minutes.
 
 import /test/support/repeating { check_stream }
 
