@@ -53,6 +53,10 @@ One of these calls that can't be done fails with a `Problem`, such as `:unknown_
 
 A `Fit` has an `intercept`, a list of `terms`, `degrees_of_freedom`, `residual_sum_of_squares`, `residual_standard_error` and `r_squared`. `fit.redundant()` names the redundant predictors. `fit.estimate(name)` returns a predictor's `coefficient` and `standard_error`, or none if it's redundant.
 
+A `tolerance` is at least 0 and less than 1. `r_squared` is measured about the weighted mean, or about 0 without an intercept. A missing value rejects its row for every subset. Batches and merges can change a fit's last digits.
+
+A build that doesn't know `carries` or `means` skips them in JSON, but refuses them in bytes. In a summary that was written without `means`, a predictor whose values are below about 1e-100 can be named redundant, unless the responses are tiny too.
+
 - **Weights** are precisions: one over a row's variance, in any unit. A heavy row is still one row, and a sound row of weight 0 changes nothing.
 - **A row is rejected** if it has a missing value (`rowfit.missing`, or any NaN), an infinite one or a negative weight. So is one where a value times the root of the weight is over 1e290 in size, since the table could overflow.
 - **The lower limit** on a value times the root of the weight is about 1e-308, and a row below it is still accepted. Such a value loses digits, and below about 1e-324 it counts as 0, with no warning. So responses near 1e-200 with weights of 1e-260 give coefficients of 0 ± 0, and a predictor that small is named redundant. Choose units that keep clear of both limits.
@@ -60,7 +64,7 @@ A `Fit` has an `intercept`, a list of `terms`, `degrees_of_freedom`, `residual_s
 - **Rounding hides** an unexplained part that is tiny beside the values themselves, and such a predictor is redundant at any tolerance. The allowance is about 1e-15 times the root of the row count, and 6e-14 from 4,096 rows on. It's a share of the weighted lengths about zero of the predictor and of the terms that explain it, the intercept among them. So in a long stream, a predictor is hidden if it varies by less than about 1e-13 of its size, which is 0.2 ms for a Unix time. So is a small one that differs that little from a difference of large ones. And one row hides every predictor if it outweighs all the others 1e26 to 1e30 times, or less where there's an offset.
 - **Standard errors** are none until there are more accepted rows than fitted coefficients. The intercept counts as one, and a redundant predictor doesn't.
 - **Guard a summary that you store or send,** with a checksum of your own. It has none, and reading refuses only the damage that is listed below. A damaged count can be read, and gives wrong standard errors. A shard that is merged twice counts twice.
-- **A summary that was written without `carries`,** by an early build, keeps that build's rounding error, and gets no larger allowance. If its weights were a billion times apart or so, that error can exceed the allowance, and a constant predictor then gets a coefficient, or seems to stray. Rebuild such a summary from its rows, or leave that predictor out with `fit_subset`.
+- **A summary that was written without `carries`,** by an early build, keeps that build's rounding error, and gets no larger allowance. That error can exceed the allowance even if all the weights were equal, as it did for 100,000 rows of weight 0.3. A constant predictor then gets a coefficient, or seems to stray. Rebuild such a summary from its rows, or leave that predictor out with `fit_subset`.
 
 With a dozen predictors, a billion rows took 130 seconds in batches on one core of a busy machine, and 730 one at a time. The demo took 30 seconds for them on four cores, in 10 MB. For p predictors, memory and the time for a row grow as p², and the time for a fit as p³.
 

@@ -130,7 +130,7 @@ test "without an intercept, rows that have faded away count as zeros" {
   expect summary.fit() == summary_of(["x"], zeros, has_intercept: false).fit()
 }
 
-// With many more fades than this for each row, it's a limit on rule 10 in NOTES.md.
+// With many more fades than this for each row, it's a limit on rule 4 in NOTES.md.
 test "a constant that is too small for a float's full digits stays redundant as it fades" {
   constant = each(1.3e-305, 1.3e-310, 1.3e-318, 5e-324)
   factor = each(0.5, 0.99, 0.999_999, 1.0 - 1e-15)

@@ -144,7 +144,7 @@ test "a gap is ignored just below the allowance for rounding, and named just abo
   expect baseline.predict([1.0 + 1.2 * 1.2e-13]).strayed == ["setpoint"]
 }
 
-// This is a limit on rule 12 in NOTES.md. b has gaps of 3 in size, and so has its copy.
+// This is a limit on rule 10 in NOTES.md. b has gaps of 3 in size, and so has its copy.
 test "a copy of a predictor that was dropped is judged by the kept ones alone" {
   lists = [[-1.0, 993.0], [-1.0, 999.0], [1.0, 1001.0], [1.0, 1007.0]]
   rows = lists.map(list => Row { values: [list[0], list[1], list[1]], response: list[0] })

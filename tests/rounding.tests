@@ -9,7 +9,7 @@ import ./helpers {
 }
 import ./model { exact_fit }
 
-// As NOTES.md gives it, for columns whose lengths add up to 1.
+// As README.md gives it, for columns whose lengths add up to 1.
 fn allowance(rows: Int) -> F64 { 1e-15 * F64(min(rows, 4096)).sqrt() }
 
 // Adding the same weight to a sum rounds the same way each time, so these errors don't cancel out.
