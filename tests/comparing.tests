@@ -46,6 +46,13 @@ test "a period of one row is as uncertain as a new reading" {
   expect_uncertainty(line().compare(period, 0.99).uncertainty, "0.748331", "-2.3709", "6.3709")
 }
 
+test "a baseline of no predictors measures a saving from the mean" {
+  period = summary_of(["x"], rows_of([[7.0, 11.0], [9.0, 13.0]]))
+  comparison = summary_of(["x"], line_rows).baseline_subset([]).compare(period)
+  expect rounds_to(comparison.expected_total, "28.8000") and rounds_to(comparison.saving, "4.80000")
+  expect_uncertainty(comparison.uncertainty, "5.86856", "-11.4937", "21.0937")
+}
+
 test "a saving is given without a standard error if the fit has none" {
   comparison = summary_of(["x"], line_rows[..2]).baseline().compare(summary_of(month_names, months))
   expect agrees(comparison.saving, 74.5, 13) and comparison.uncertainty is none

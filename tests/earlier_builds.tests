@@ -5,7 +5,7 @@ import codec
 import json
 import rowfit { Summary }
 import ./helpers {
-  Row, agrees, coefficient, line_rows, reread_without_means, rounds_to, summary_of,
+  Row, agrees, coefficient, expect_estimate, line_rows, reread_without_means, rounds_to, summary_of,
 }
 
 // The flag has been 0 for 2,071 rows, with a fade by 0.5 before each. The build that wrote these
@@ -80,4 +80,20 @@ test "a predictor is kept once it's read if its responses are as tiny, or its ro
 test "a slope that is too large for a float still fails once it's read" {
   summary = summary_of(["x"], line_in(1e-90, 1e250, 1.0, mean: 2.0))
   expect reread_without_means(summary).fit() fails :out_of_range
+}
+
+// README.md warns of this. The rows all had a weight of 0.3, and a setpoint of 20.
+test "a constant can get a coefficient in a summary that was saved without carries" {
+  saved = """
+    \{"predictors":["tonnes","setpoint"],"has_intercept":true,"accepted_rows":100000,
+    "rejected_rows":0,"cells":[173.20508075681587,346.41016151391835,3464.1016151391796,
+    48324.21753119235,244.9489742783167,-6.691213818950893e-14,2939.3876913397826,
+    2.4858751246902848e-9,-0.006215284810581106,866.0254037621363]}
+    """
+  summary = json.decode<Summary>(saved)
+  expect summary.fit().redundant().is_empty()
+
+  fit = summary.fit_subset(["tonnes"])
+  expect_estimate(fit.intercept, "255.000", "0.0273864")
+  expect_estimate(fit.estimate("tonnes"), "12.0000", "0.0111805")
 }

@@ -3,9 +3,7 @@
 import bytes
 import random
 import rowfit { Summary }
-import ./helpers {
-  Row, Sample, add_as_batch, agrees, expect_same_fit, line_rows, sample_names, summary_of,
-}
+import ./helpers { Row, Sample, add_as_batch, expect_same_fit, line_rows, sample_names, summary_of }
 import ./model { accepted, exact_fit, faded }
 
 type Tenths = Int where 1 <= it <= 10

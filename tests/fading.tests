@@ -1,19 +1,15 @@
 import bytes
 import json
-import rowfit { BadFactor, Estimate, Summary }
+import rowfit { BadFactor, Summary }
 import ./helpers {
-  Row, agrees, error_of, expect_the_line_at_five, line_rows, rounds_to, rows_of, summary_of,
+  Row, agrees, error_of, expect_estimate, expect_the_line_at_five, intercept, line_rows, rounds_to,
+  rows_of, summary_of,
 }
 
 fn faded_line(factors: [F64]) -> Summary {
   var summary = summary_of(["x"], line_rows)
   for factor in factors { summary.fade(factor) }
   summary
-}
-
-fn expect_estimate(actual: Estimate?, coefficient: Str, error: Str) {
-  expect actual is some(given) and rounds_to(given.coefficient, coefficient)
-  expect actual?.standard_error is some(given) and rounds_to(given, error)
 }
 
 test "fading every row changes only the size of the residuals, and factors multiply" {
@@ -64,6 +60,16 @@ test "a summary can be faded before each row" {
   expect_estimate(fit.intercept, "9.87879", "0.714736")
   expect_estimate(fit.estimate("x"), "2.24242", "0.213938")
   expect rounds_to(fit.residual_sum_of_squares, "0.310606")
+}
+
+test "one row after a deep fade leaves the earlier rows their slope, until it hides them" {
+  var deep = faded_line([1e-20]), deeper = faded_line([1e-40])
+  _ = deep.add([5.0], 18.0)
+  expect_estimate(deep.fit().intercept, "11.0909", "1.01028")
+  expect_estimate(deep.fit().estimate("x"), "1.38182", "0.202056")
+
+  _ = deeper.add([5.0], 18.0)
+  expect deeper.fit().redundant() == ["x"] and rounds_to(intercept(deeper.fit()), "18.0000")
 }
 
 test "only a baseline that is made afterwards has the faded weights" {

@@ -1,5 +1,5 @@
 import json
-import rowfit { Fit, Prediction, Summary, Uncertainty }
+import rowfit { Estimate, Fit, Prediction, Summary, Uncertainty }
 
 pub data Row { values: List<F64>, response: F64, weight: F64 = 1.0 }
 
@@ -106,6 +106,11 @@ pub const line_rows: List<Row> =
 // Says whether a number is right to the digits that are written.
 pub fn rounds_to(number: F64, written: Str) -> Bool {
   number.to_fixed(written.cut('.').1?.size else 0) == written
+}
+
+pub fn expect_estimate(actual: Estimate?, coefficient: Str, error: Str) {
+  expect actual is some(given) and rounds_to(given.coefficient, coefficient)
+  expect actual?.standard_error is some(given) and rounds_to(given, error)
 }
 
 pub fn expect_uncertainty(actual: Uncertainty?, error: Str, low: Str, high: Str) {

@@ -39,6 +39,13 @@ test "a subset takes its values in its own order, and a redundant one adds nothi
   expect_the_line_at_five(baseline.predict([5.0, each(1e-300, 7.0, -1e308)]))
 }
 
+test "a baseline of no predictors expects the mean" {
+  prediction = summary_of(["x"], line_rows).baseline_subset([]).predict([])
+  expect rounds_to(prediction.expected, "14.4000")
+  expect rounds_to(error_of(prediction.uncertainty), "1.56844")
+  expect rounds_to(error_of(prediction.reading_uncertainty), "3.84187")
+}
+
 test "standard errors and intervals are withheld with the fit's, and the rest is given" {
   prediction = summary_of(["x"], line_rows[..2]).baseline().predict([5.0])
   expect agrees(prediction.expected, 20.0, 13)

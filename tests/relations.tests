@@ -144,6 +144,14 @@ test "a gap is ignored just below the allowance for rounding, and named just abo
   expect baseline.predict([1.0 + 1.2 * 1.2e-13]).strayed == ["setpoint"]
 }
 
+test "a long period has a larger allowance for its own rounding than one row has" {
+  baseline = summary_of(["setpoint"], rows_of([[1.0, 3.0], [1.0, 5.0]])).baseline()
+  (gap, has_period_strayed) = each((5e-14, false), (2e-13, true))
+  period = summary_of(["setpoint"], rows_of(List.filled(4096, [1.0 + gap, 4.0])))
+  expect baseline.predict([1.0 + gap]).strayed == ["setpoint"]
+  expect baseline.compare(period).strayed.has("setpoint") == has_period_strayed
+}
+
 // This is a limit on rule 10 in NOTES.md. b has gaps of 3 in size, and so has its copy.
 test "a copy of a predictor that was dropped is judged by the kept ones alone" {
   lists = [[-1.0, 993.0], [-1.0, 999.0], [1.0, 1001.0], [1.0, 1007.0]]
