@@ -216,7 +216,7 @@ pub fn Baseline.compare(self, period: Summary, level: F64 = default_level) -> Co
 
   // The intercept's row of the table holds each column's weighted sum, over the root of the total
   // weight. So it can be predicted like any other row, and then scaled by that root.
-  table = period.table
+  table = period.accumulator.table
   rows = List.filled_by(table.size, row => columns.map(column => table.at(row, column)))
   root = Wide(table.at(0, 0))
   Forecast { value, leverage } = @system.forecasts(rows[0])[columns.size]

@@ -133,8 +133,7 @@ fn Summary.fit_of(self, system: System, chosen: [Text]) -> Fit fails Problem {
 }
 
 fn Summary.system_for(self, chosen: [Text], tolerance: Tolerance) -> System fails Problem {
-  shares = List.filled(Int(@has_intercept), 1.0) + @known_means().columns.map(mean => mean.share)
-  System(@table, shares, @columns_of(chosen), @has_intercept, @accepted_rows, tolerance)
+  System(@accumulator, @columns_of(chosen), @accepted_rows, tolerance)
 }
 
 // Returns the table's column for the intercept, if there is one, and then for each chosen

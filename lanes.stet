@@ -3,6 +3,7 @@
 // Each rotation of a row has to wait for the square root and the division of the one before it.
 // Rows that go to different tables don't wait for each other.
 
+import ./accumulator { Shard }
 import ./means { Join, Mean, Means }
 import ./triangle { Rotation, cell_count }
 
@@ -76,8 +77,8 @@ pub inline fn Lanes.add(edit self, values: [F64], response: F64, weight: F64) {
   }
 }
 
-// Returns a lane's rows in full, and its means. An intercept's row is left empty.
-pub fn Lanes.shard(self, lane: Int) -> (List<List<F64>>, Means) {
+// Returns what one lane has folded. An intercept's row is left empty.
+pub fn Lanes.shard(self, lane: Int) -> Shard {
   size = Int(@has_intercept) + @waiting.size
   var rows = List.filled(size, List.filled(size, 0.0)), cell = 0
   for row in Int(@has_intercept)..size {
@@ -93,7 +94,7 @@ pub fn Lanes.shard(self, lane: Int) -> (List<List<F64>>, Means) {
     columns: @means.columns.map(column => column.at(lane)),
   }
 
-  (rows, means)
+  Shard { rows, means }
 }
 
 // A Rotation for each lane.

@@ -68,9 +68,9 @@ fn guess_share(table: Triangle, column: Int, has_intercept: Bool) -> F64 {
 internal fn Means.write_to(self, edit table: Triangle) {
   claim table.size == old table.size
 
-  table.set(0, 0, @root_weight)
+  table.set_in_first_row(0, @root_weight)
   for at, mean in @columns {
-    table.set(0, 1 + at, @root_weight * mean.origin + mean.offset)
+    table.set_in_first_row(1 + at, @root_weight * mean.origin + mean.offset)
   }
 }
 

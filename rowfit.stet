@@ -9,13 +9,14 @@ part fitting, baseline, snapshot
 
 import bytes { Bytes }
 import json { Json }
+import ./accumulator { Accumulator, column_count }
 import ./means { are_plausible_means }
-import ./rows { Batch, fold_shard }
+import ./rows { Batch }
 import ./screening { has_bad_value, is_flawed, is_usable, max_weighted_value, screen }
 import ./solving { Forecast, System }
 import ./straying { NewRows, Relation, is_redundant_predictor, relations_in, strayed_columns }
 import ./student { max_level, min_level }
-import ./triangle { Fade, Triangle, are_plausible_carries, are_plausible_cells }
+import ./triangle { Triangle, are_plausible_carries, are_plausible_cells }
 import ./wide { Wide }
 
 // What became of a row: it was `accepted`, `rejected(flaw)`, or sound but `weightless`.
@@ -51,24 +52,21 @@ Problem is Shown {
   }
 }
 
-// All that least squares needs to know about the rows so far. The table has a column of ones if
-// there is an intercept, then a column for each predictor, and then one for the response.
+// All that least squares needs to know about the rows so far.
 pub type Summary {
   pub readonly predictors: List<Text>,
   pub readonly has_intercept: Bool,
   pub readonly accepted_rows: Int,
   pub readonly rejected_rows: Int,
-  table: Triangle,
-
-  // One that an earlier build wrote has none, until it takes more rows.
-  means: Means?,
+  accumulator: Accumulator,
 }
   claim @accepted_rows >= 0 and @rejected_rows >= 0
   claim @accepted_rows + @rejected_rows <= Int.max_value()
   claim are_distinct(@predictors)
+  claim @accumulator.has_intercept == @has_intercept
 
   // The table doesn't grow with the rows.
-  claim @table.size == Int(@has_intercept) + @predictors.size + 1
+  claim @accumulator.table.size == Int(@has_intercept) + @predictors.size + 1
 
 spec fn Summary.counted_rows(self) -> Int { @accepted_rows + @rejected_rows }
 
@@ -92,7 +90,7 @@ pub fn Summary.new(predictors: [Text], has_intercept: Bool = true) -> Summary fa
   }
 
   claim if succeeds {
-    result.accepted_rows == 0 and result.rejected_rows == 0 and result.table.is_blank()
+    result.accepted_rows == 0 and result.rejected_rows == 0 and result.accumulator.table.is_blank()
   }
 
   check_distinct(predictors)
@@ -101,15 +99,8 @@ pub fn Summary.new(predictors: [Text], has_intercept: Bool = true) -> Summary fa
     has_intercept,
     accepted_rows: 0,
     rejected_rows: 0,
-    table: Triangle.new(column_count(predictors, has_intercept)),
-    means: Means(predictors.size + 1),
+    accumulator: Accumulator(predictors.size, has_intercept),
   }
-}
-
-fn Summary.known_means(self) -> Means { @means else Means.of(@table, @has_intercept) }
-
-fn column_count(predictors: [Text], has_intercept: Bool) -> Size {
-  Int(has_intercept) + predictors.size + 1
 }
 
 fn check_distinct(names: [Text]) fails Problem {
@@ -161,8 +152,7 @@ pub fn Summary.add(edit self, values: [F64], response: F64, weight: F64 = 1.0) -
     match result {
       :accepted => identical(self, Summary {
         ..old self,
-        table: @table,
-        means: @means,
+        accumulator: @accumulator,
         accepted_rows: old @accepted_rows + 1,
       })
       :rejected(_) => identical(self, Summary { ..old self, rejected_rows: old @rejected_rows + 1 })
@@ -235,14 +225,11 @@ fn Summary.accept(edit self, batch: Batch, positions: [Int]) {
   require @accepted_rows + @rejected_rows + positions.size <= Int.max_value()
   claim identical(self, Summary {
     ..old self,
-    table: @table,
-    means: @means,
+    accumulator: @accumulator,
     accepted_rows: old @accepted_rows + positions.size,
   })
 
-  var means = @means.take() else Means.of(@table, @has_intercept)
-  batch.fold_into(edit @table, edit means, positions)
-  @means = means
+  batch.fold_into(edit @accumulator, positions)
   @accepted_rows += positions.size
 }
 
@@ -259,8 +246,7 @@ pub fn Summary.merge(edit self, other: Summary) fails Problem {
   claim if succeeds {
     identical(self, Summary {
       ..old self,
-      table: @table,
-      means: @means,
+      accumulator: @accumulator,
       accepted_rows: old @accepted_rows + other.accepted_rows,
       rejected_rows: old @rejected_rows + other.rejected_rows,
     })
@@ -275,24 +261,14 @@ pub fn Summary.merge(edit self, other: Summary) fails Problem {
   // The table that is folded in loses its carries. If that could be the one with more rows, a
   // total that is merged into each new shard would be rounded again every time.
   if other.accepted_rows > @accepted_rows {
-    smaller = copy self
-    (@table, @means) = (other.table, other.means)
-    @fold_in(smaller)
+    smaller = replace(edit @accumulator, other.accumulator)
+    @accumulator.merge(smaller)
   } else {
-    @fold_in(other)
+    @accumulator.merge(other.accumulator)
   }
 
   @accepted_rows += other.accepted_rows
   @rejected_rows += other.rejected_rows
-}
-
-// Merges another summary's table and means, but not its counts.
-fn Summary.fold_in(edit self, other: Summary) {
-  claim identical(self, Summary { ..old self, table: @table, means: @means })
-
-  var means = @known_means()
-  fold_shard(edit @table, edit means, other.table.rows(), other.known_means())
-  @means = means
 }
 
 // Why a fade was refused. It isn't among Problem's cases, so that a caller's match on a Problem
@@ -308,17 +284,13 @@ BadFactor is Shown {
 pub fn Summary.fade(edit self, factor: F64) fails BadFactor {
   claim succeeds == (factor > 0.0 and factor <= 1.0)
   claim if fails or factor == 1.0 or old @accepted_rows == 0 { identical(self, old self) }
-  claim identical(self, Summary { ..old self, table: @table, means: @means })
+  claim identical(self, Summary { ..old self, accumulator: @accumulator })
 
   if not (0.0 < factor <= 1.0) { fail BadFactor {} }
   if @accepted_rows == 0 { return }
 
   limited = max(factor, @least_factor())
-  if limited < 1.0 {
-    fade = Fade(limited)
-    @table.fade(fade)
-    if edit @means is some(means) { means.fade(fade) }
-  }
+  if limited < 1.0 { @accumulator.fade(limited) }
 }
 
 // Returns the factor below which rounding would begin to hide the intercept, and a constant could
@@ -326,5 +298,5 @@ pub fn Summary.fade(edit self, factor: F64) fails BadFactor {
 // down that far are much lighter than any weight that a float holds, so they needn't fade further.
 fn Summary.least_factor(self) -> F64 {
   if not @has_intercept { return 0.0 }
-  (F64(@accepted_rows) * F64.smallest_normal() / @table.at(0, 0)).powi(2)
+  (F64(@accepted_rows) * F64.smallest_normal() / @accumulator.table.at(0, 0)).powi(2)
 }

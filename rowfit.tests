@@ -29,7 +29,7 @@ test "predictors need different names" {
 test "no row puts a NaN or an infinity in the table" (rows: List<(F64, F64, F64, F64)>) {
   var summary = Summary(["a", "b"])
   for (a, b, response, weight) in rows { _ = summary.add([a, b], response, weight) }
-  expect summary.table.cells.all(cell => cell.is_finite())
+  expect summary.accumulator.table.cells.all(cell => cell.is_finite())
 }
 
 test "a problem says what was wrong" {

@@ -1,9 +1,8 @@
 // Takes rows from the form that callers give them in to the form that the table needs.
 
+import ./accumulator { Accumulator }
 import ./lanes { Lanes, lane_count }
-import ./means { Means }
 import ./screening { is_flawed, is_usable }
-import ./triangle { Triangle }
 
 // `values` holds `width` values for each response. With no weights, each row's is 1.
 pub data Batch { width: Size, values: [F64], responses: [F64], weights: [F64]? }
@@ -43,65 +42,36 @@ pub fn Batch.weight_at(self, at: Int) -> F64 {
 const lane_weight_range = 1e16
 
 // Folds in the rows at these positions, which must have passed screening.
-pub fn Batch.fold_into(self, edit table: Triangle, edit means: Means, positions: [Int]) {
-  claim table.size == old table.size
+pub fn Batch.fold_into(self, edit accumulator: Accumulator, positions: [Int]) {
+  claim accumulator.has_shape_of(old accumulator)
 
   var rest = copy positions
-  while lanes.are_worthwhile(table.size, rest.size) {
+  while lanes.are_worthwhile(accumulator.table.size, rest.size) {
     var heaviest = 0.0
     for at in rest { heaviest = max(heaviest, @weight_at(at)) }
     least = heaviest / lane_weight_range
-    @fold_in_lanes(edit table, edit means, rest.filter(at => @weight_at(at) >= least))
+    @fold_in_lanes(edit accumulator, rest.filter(at => @weight_at(at) >= least))
     rest.retain(at => @weight_at(at) < least)
   }
 
-  @fold_singly(edit table, edit means, rest)
+  @fold_singly(edit accumulator, rest)
 }
 
-fn Batch.fold_in_lanes(self, edit table: Triangle, edit means: Means, positions: [Int]) {
-  claim table.size == old table.size
+fn Batch.fold_in_lanes(self, edit accumulator: Accumulator, positions: [Int]) {
+  claim accumulator.has_shape_of(old accumulator)
 
-  cut = positions.size - positions.size % lane_count
-  var tables = Lanes(@width + 1, has_intercept: table.size > @width + 1)
-  for at in positions[..cut] { tables.add(@values_at(at), @responses[at], @weight_at(at)) }
-  for lane in 0..lane_count {
-    (rows, lane_means) = tables.shard(lane)
-    fold_shard(edit table, edit means, rows, lane_means)
-  }
-
-  @fold_singly(edit table, edit means, positions[cut..])
+  // Lanes fold nothing until each has a row, so they would lose the rows after the last full set.
+  in_full_sets = positions.size - positions.size % lane_count
+  var tables = Lanes(@width + 1, accumulator.has_intercept)
+  for at in positions[..in_full_sets] { tables.add(@values_at(at), @responses[at], @weight_at(at)) }
+  for lane in 0..lane_count { accumulator.add_shard(tables.shard(lane)) }
+  @fold_singly(edit accumulator, positions[in_full_sets..])
 }
 
-// Least squares on rows that are scaled by the roots of their weights is weighted least squares.
-fn Batch.fold_singly(self, edit table: Triangle, edit means: Means, positions: [Int]) {
-  claim table.size == old table.size
+fn Batch.fold_singly(self, edit accumulator: Accumulator, positions: [Int]) {
+  claim accumulator.has_shape_of(old accumulator)
 
-  has_intercept = table.size > @width + 1
   for at in positions {
-    var row = @values_at(at) + [@responses[at]]
-    means.add(edit row, @weight_at(at).sqrt(), has_intercept)
-    table.fold(row)
-    if has_intercept { means.drop_swamped(table) }
-  }
-
-  if has_intercept { means.write_to(edit table) }
-}
-
-// Folds in the rows of another table, which has these means. They stand in for an intercept's row.
-pub fn fold_shard(
-  edit table: Triangle,
-  edit means: Means,
-  take rows: List<List<F64>>,
-  other: Means,
-) {
-  claim table.size == old table.size
-
-  deviations = means.merge(other)
-  has_intercept = table.size > deviations.size
-  if has_intercept { rows[0] = [0.0] + deviations }
-  table.fold_all(rows)
-  if has_intercept {
-    means.drop_swamped(table)
-    means.write_to(edit table)
+    accumulator.add_row(@values_at(at), @responses[at], @weight_at(at))
   }
 }

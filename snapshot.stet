@@ -52,17 +52,18 @@ pub Summary is Bytes, Json
 pub Summary is StandIn {
   fn stand_in(self) -> Snapshot {
     claim result.has_model_and_counts_of(self)
-    claim identical(result.cells, @table.cells) and identical(result.carries, @table.carries)
-    claim identical(result.means, @means)
+    claim identical(result.cells, @accumulator.table.cells)
+      and identical(result.carries, @accumulator.table.carries)
+    claim identical(result.means, @accumulator.means)
 
     Snapshot {
       predictors: @predictors,
       has_intercept: @has_intercept,
       accepted_rows: @accepted_rows,
       rejected_rows: @rejected_rows,
-      cells: @table.cells,
-      carries: @table.carries,
-      means: @means,
+      cells: @accumulator.table.cells,
+      carries: @accumulator.table.carries,
+      means: @accumulator.means,
     }
   }
 
@@ -72,8 +73,8 @@ pub Summary is StandIn {
     claim (result is not none) == (old snapshot).is_plausible()
     claim if result is some(summary) {
       (old snapshot).has_model_and_counts_of(summary)
-        and summary.table.holds((old snapshot).cells, (old snapshot).carries)
-        and identical(summary.means, (old snapshot).means)
+        and summary.accumulator.table.holds((old snapshot).cells, (old snapshot).carries)
+        and identical(summary.accumulator.means, (old snapshot).means)
     }
 
     // A NaN or an infinity would spoil every summary that this one is merged into.
@@ -92,8 +93,14 @@ pub Summary is StandIn {
       return none
     }
 
-    size = column_count(predictors, has_intercept)
+    size = column_count(predictors.size, has_intercept)
     table = try Triangle.restore(size, cells, carries, accepted_rows, max_weighted_value)
-    Summary { predictors, has_intercept, accepted_rows, rejected_rows, table, means }
+    Summary {
+      predictors,
+      has_intercept,
+      accepted_rows,
+      rejected_rows,
+      accumulator: Accumulator.restore(has_intercept, table, means),
+    }
   }
 }

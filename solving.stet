@@ -1,5 +1,6 @@
 // Least squares on some of the columns of a triangular table.
 
+import ./accumulator { Accumulator }
 import ./swamping { is_swamped }
 import ./triangle { Triangle }
 import ./wide { Wide }
@@ -32,21 +33,15 @@ pub type System {
 data Scale { length: F64, exponent: Int }
 
 // Takes the given columns of a table that stands for `rows` rows, and leaves out each one that
-// those before it explain, or that has faded away. For each of the table's columns, `shares` has
-// the share of the weight that it varies in.
-pub fn System.new(
-  source: Triangle,
-  shares: [F64],
-  columns: [Int],
-  has_intercept: Bool,
-  rows: Int,
-  tolerance: F64,
-) -> System {
+// those before it explain, or that has faded away.
+pub fn System.new(accumulator: Accumulator, columns: [Int], rows: Int, tolerance: F64) -> System {
   require rows >= 0
   claim result.rows == rows and result.is_fitted.size == columns.size
-  claim result.has_intercept == has_intercept
+  claim result.has_intercept == accumulator.has_intercept
   claim result.degrees_of_freedom() >= 0
 
+  source = accumulator.table
+  (has_intercept, shares) = (accumulator.has_intercept, accumulator.shares())
   all_columns = columns + [source.size - 1]
   scales = all_columns.map(column => {
     (length, exponent) = source.column_length(column).frexp()

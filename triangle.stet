@@ -155,11 +155,10 @@ pub fn Triangle.at(self, row: Int, column: Int) -> F64 {
   if column < row { 0.0 } else { @cells[@row_start(row) + column - row] }
 }
 
-pub fn Triangle.set(edit self, row: Int, column: Int, value: F64) {
-  require 0 <= row <= column < @size
+pub inline fn Triangle.set_in_first_row(edit self, column: Int, value: F64) {
+  require 0 <= column < @size
 
-  at = @row_start(row) + column - row
-  (@cells[at], @carries[at]) = (value, 0.0)
+  (@cells[column], @carries[column]) = (value, 0.0)
 }
 
 // Returns a row from its diagonal on.
