@@ -5,6 +5,7 @@
 // the rows below it take deviations from them.
 
 import ./means { Means }
+import ./older_saves { guess_means }
 import ./triangle { Fade, Triangle }
 
 pub type Accumulator {
@@ -71,7 +72,7 @@ pub fn Accumulator.merge(edit self, other: Accumulator) {
   @add_shard(Shard { rows: other.table.rows(), means: other.known_means() })
 }
 
-fn Accumulator.known_means(self) -> Means { @means else Means.of(@table, @has_intercept) }
+fn Accumulator.known_means(self) -> Means { @means else guess_means(@table, @has_intercept) }
 
 // Gives the known means without copying them, for a row or a shard to change.
 inline fn Accumulator.take_means(edit self) -> Means { @means.take() else @known_means() }

@@ -24,46 +24,6 @@ internal fn Means.new(size: Size) -> Means {
   Means { root_weight: 0.0, carry: 0.0, columns: List.filled(size, Mean.constant(0.0)) }
 }
 
-// Makes do with the table of a summary that was written without its means. With no intercept, that
-// doesn't even have the total weight, which is then taken as 1.
-internal fn Means.of(table: Triangle, has_intercept: Bool) -> Means {
-  first = Int(has_intercept)
-  var means = Means(table.size - first)
-  if has_intercept {
-    (means.root_weight, means.carry) = (table.cells[0], table.carries[0])
-  } else if table.cells.any(cell => cell != 0.0) {
-    means.root_weight = 1.0
-  }
-
-  for at, edit mean in means.columns {
-    if has_intercept {
-      (mean.offset, mean.carry) = (table.cells[1 + at], table.carries[1 + at])
-    }
-
-    mean.share = guess_share(table, first + at, has_intercept)
-  }
-
-  means
-}
-
-// A column is taken to have faded only as far as it's shorter than values of 1e-40 would make it,
-// or than that share of the response. An unknown weight may account for another 1e-50. The guess
-// is high enough that no predictor which varies by 1e-100 is dropped for it.
-fn guess_share(table: Triangle, column: Int, has_intercept: Bool) -> F64 {
-  (length, response) = (table.column_length(column), table.column_length(table.size - 1))
-  usual = if has_intercept {
-    1e-40 * min(table.at(0, 0), response)
-  } else {
-    1e-90 * min(1.0, response)
-  }
-
-  if length == 0.0 or length >= usual { return 1.0 }
-
-  // A column's mean can't make up more of its length than its rows do of the weight.
-  of_mean = if has_intercept { table.at(0, column).abs() } else { 0.0 }
-  min(max(length / usual, of_mean / length).powi(2), 1.0)
-}
-
 // Sets the first row of a table that has an intercept.
 internal fn Means.write_to(self, edit table: Triangle) {
   claim table.size == old table.size

@@ -11,6 +11,7 @@ import bytes { Bytes }
 import json { Json }
 import ./accumulator { Accumulator, column_count }
 import ./means { are_plausible_means }
+import ./older_saves { are_carries_from, carries_or_zeros }
 import ./rows { Batch }
 import ./screening { has_bad_value, is_flawed, is_usable, max_weighted_value, screen }
 import ./solving { Forecast, System }

@@ -16,10 +16,11 @@ pub data Snapshot {
   // The triangular table's rows, each from its diagonal on.
   cells: List<F64>,
 
-  // What was rounded off each cell. With none, the cells are taken as exact.
+  // What was rounded off each cell. Earlier builds didn't save this or the next, and
+  // older_saves.stet makes up for them.
   carries: List<F64> = [],
 
-  // What the next rows are measured from. With none, they go by the cells.
+  // What the next rows are measured from.
   means: Means? = none,
 }
 
@@ -34,7 +35,7 @@ spec fn Snapshot.is_plausible(self) -> Bool {
       @accepted_rows,
       1e290,
     )
-    and are_plausible_carries(@cells, @carries)
+    and (@carries.is_empty() or are_plausible_carries(@cells, @carries))
     and if @means is some(means) {
       are_plausible_means(@predictors.size + 1, means, @accepted_rows, 1e290)
     }
@@ -73,7 +74,8 @@ pub Summary is StandIn {
     claim (result is not none) == (old snapshot).is_plausible()
     claim if result is some(summary) {
       (old snapshot).has_model_and_counts_of(summary)
-        and summary.accumulator.table.holds((old snapshot).cells, (old snapshot).carries)
+        and identical(summary.accumulator.table.cells, (old snapshot).cells)
+        and are_carries_from((old snapshot).carries, summary.accumulator.table.carries)
         and identical(summary.accumulator.means, (old snapshot).means)
     }
 
@@ -94,13 +96,9 @@ pub Summary is StandIn {
     }
 
     size = column_count(predictors.size, has_intercept)
-    table = try Triangle.restore(size, cells, carries, accepted_rows, max_weighted_value)
-    Summary {
-      predictors,
-      has_intercept,
-      accepted_rows,
-      rejected_rows,
-      accumulator: Accumulator.restore(has_intercept, table, means),
-    }
+    all_carries = carries_or_zeros(carries, cells.size)
+    table = try Triangle.restore(size, cells, all_carries, accepted_rows, max_weighted_value)
+    accumulator = Accumulator.restore(has_intercept, table, means)
+    Summary { predictors, has_intercept, accepted_rows, rejected_rows, accumulator }
   }
 }

@@ -66,87 +66,6 @@ spec fn packed_row(size: Int, cells: [F64], row: Int) -> [F64] {
   cells[start..start + size - row]
 }
 
-// No cell is longer than its column could be, and no more rows are started than were folded.
-pub spec fn are_plausible_cells(size: Int, cells: [F64], rows: Int, max_value: F64) -> Bool {
-  2 * cells.size == size * (size + 1)
-    and (every cell in cells {
-      cell.is_finite() and cell.abs() <= 2.0 * max_value * F64(rows).sqrt()
-    })
-    and (every row in 0..size {
-      is_started(packed_row(size, cells, row)) or is_unused(packed_row(size, cells, row))
-    })
-    and range_list(0, size).count(row => is_started(packed_row(size, cells, row))) <= rows
-}
-
-// Either there are no carries, or each is no more than its cell's last digit.
-pub spec fn are_plausible_carries(cells: [F64], carries: [F64]) -> Bool {
-  carries.is_empty()
-    or (carries.size == cells.size and every at, carry in carries {
-      carry.is_finite() and carry.abs() <= F64.epsilon() * cells[at].abs()
-    })
-}
-
-pub spec fn Triangle.holds(self, cells: [F64], carries: [F64]) -> Bool {
-  identical(@cells, cells)
-    and if carries.is_empty() {
-      every carry in @carries { carry == 0.0 }
-    } else {
-      identical(@carries, carries)
-    }
-}
-
-spec fn is_started(row: [F64]) -> Bool { row.size > 0 and row[0] > 0.0 }
-
-spec fn is_unused(row: [F64]) -> Bool {
-  every cell in row { cell == 0.0 }
-}
-
-// Returns none if the cells and carries plainly didn't come from `rows` rows, with no value larger
-// than `max_value`. If no carries are given, they're all 0.
-pub fn Triangle.restore(
-  size: Size,
-  take cells: List<F64>,
-  carries: [F64],
-  rows: Int,
-  max_value: F64,
-) -> Triangle? {
-  claim (result is not none)
-    == (are_plausible_cells(size, old cells, rows, max_value)
-      and are_plausible_carries(old cells, carries))
-  claim if result is some(triangle) { triangle.size == size and triangle.holds(old cells, carries) }
-
-  // No cell is longer than its column. The 2 leaves room for rounding.
-  max_cell = 2.0 * max_value * F64(rows).sqrt()
-  if cells.size != cell_count(size) { return none }
-  if not cells.all(cell => cell.is_finite() and cell.abs() <= max_cell) { return none }
-  if not carries.is_empty() and carries.size != cells.size { return none }
-  for at, carry in carries {
-    if not (carry.is_finite() and carry.abs() <= F64.epsilon() * cells[at].abs()) { return none }
-  }
-
-  // Each folded row starts at most one row of the table, and gives it a positive diagonal.
-  triangle = Triangle {
-    size,
-    carries: if carries.is_empty() { List.filled(cells.size, 0.0) } else { copy carries },
-    cells,
-  }
-
-  var started = 0
-  for at in 0..size {
-    invariant started
-      == range_list(0, at).count(row => is_started(packed_row(size, triangle.cells, row)))
-    invariant every row in 0..at {
-      is_started(packed_row(size, triangle.cells, row))
-        or is_unused(packed_row(size, triangle.cells, row))
-    }
-
-    row = triangle.row(at)
-    if row[0] > 0.0 { started += 1 } else if row.any(cell => cell != 0.0) { return none }
-  }
-
-  if started <= rows { triangle } else { none }
-}
-
 fn Triangle.row_start(self, row: Int) -> Int { cell_count(@size) - cell_count(@size - row) }
 
 pub fn Triangle.at(self, row: Int, column: Int) -> F64 {
@@ -295,4 +214,74 @@ pub fn Triangle.regress(self, column: Int) -> List<F64> {
   }
 
   multiples
+}
+
+// No cell is longer than its column could be, and no more rows are started than were folded.
+pub spec fn are_plausible_cells(size: Int, cells: [F64], rows: Int, max_value: F64) -> Bool {
+  2 * cells.size == size * (size + 1)
+    and (every cell in cells {
+      cell.is_finite() and cell.abs() <= 2.0 * max_value * F64(rows).sqrt()
+    })
+    and (every row in 0..size {
+      is_started(packed_row(size, cells, row)) or is_unused(packed_row(size, cells, row))
+    })
+    and range_list(0, size).count(row => is_started(packed_row(size, cells, row))) <= rows
+}
+
+// Each is no more than its cell's last digit.
+pub spec fn are_plausible_carries(cells: [F64], carries: [F64]) -> Bool {
+  carries.size == cells.size and every at, carry in carries {
+    carry.is_finite() and carry.abs() <= F64.epsilon() * cells[at].abs()
+  }
+}
+
+spec fn is_started(row: [F64]) -> Bool { row.size > 0 and row[0] > 0.0 }
+
+spec fn is_unused(row: [F64]) -> Bool {
+  every cell in row { cell == 0.0 }
+}
+
+// Returns none if the cells and carries plainly didn't come from `rows` rows, with no value larger
+// than `max_value`.
+pub fn Triangle.restore(
+  size: Size,
+  take cells: List<F64>,
+  take carries: List<F64>,
+  rows: Int,
+  max_value: F64,
+) -> Triangle? {
+  claim (result is not none)
+    == (are_plausible_cells(size, old cells, rows, max_value)
+      and are_plausible_carries(old cells, old carries))
+  claim if result is some(triangle) {
+    triangle.size == size
+      and identical(triangle.cells, old cells)
+      and identical(triangle.carries, old carries)
+  }
+
+  // No cell is longer than its column. The 2 leaves room for rounding.
+  max_cell = 2.0 * max_value * F64(rows).sqrt()
+  if cells.size != cell_count(size) { return none }
+  if not cells.all(cell => cell.is_finite() and cell.abs() <= max_cell) { return none }
+  if carries.size != cells.size { return none }
+  for at, carry in carries {
+    if not (carry.is_finite() and carry.abs() <= F64.epsilon() * cells[at].abs()) { return none }
+  }
+
+  // Each folded row starts at most one row of the table, and gives it a positive diagonal.
+  triangle = Triangle { size, cells, carries }
+  var started = 0
+  for at in 0..size {
+    invariant started
+      == range_list(0, at).count(row => is_started(packed_row(size, triangle.cells, row)))
+    invariant every row in 0..at {
+      is_started(packed_row(size, triangle.cells, row))
+        or is_unused(packed_row(size, triangle.cells, row))
+    }
+
+    row = triangle.row(at)
+    if row[0] > 0.0 { started += 1 } else if row.any(cell => cell != 0.0) { return none }
+  }
+
+  if started <= rows { triangle } else { none }
 }
