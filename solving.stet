@@ -1,6 +1,7 @@
 // Least squares on some of the columns of a triangular table.
 
 import ./accumulator { Accumulator }
+import ./rounding { Allowance }
 import ./swamping { is_swamped }
 import ./triangle { Triangle }
 import ./wide { Wide }
@@ -16,7 +17,9 @@ pub data Estimate {
 // of two that brings its length near 1, so that no step overflows, whatever the units.
 pub type System {
   table: Triangle,
-  scales: List<Scale>,
+
+  // Each column's length about zero. The table has it divided by 2^exponent.
+  pub readonly lengths: List<Wide>,
   pub readonly rows: Int,
 
   // If so, it's the first column.
@@ -29,9 +32,6 @@ pub type System {
   diagonals: List<F64>,
 }
 
-// A column's length is `length * 2^exponent`.
-data Scale { length: F64, exponent: Int }
-
 // Takes the given columns of a table that stands for `rows` rows, and leaves out each one that
 // those before it explain, or that has faded away.
 pub fn System.new(accumulator: Accumulator, columns: [Int], rows: Int, tolerance: F64) -> System {
@@ -43,16 +43,12 @@ pub fn System.new(accumulator: Accumulator, columns: [Int], rows: Int, tolerance
   source = accumulator.table
   (has_intercept, shares) = (accumulator.has_intercept, accumulator.shares())
   all_columns = columns + [source.size - 1]
-  scales = all_columns.map(column => {
-    (length, exponent) = source.column_length(column).frexp()
-    Scale { length, exponent }
-  })
-
+  lengths = all_columns.map(column => Wide(source.column_length(column)))
   var table = Triangle.new(all_columns.size)
   table.fold_all(List.filled_by(source.size, row => {
     List.filled_by(
       all_columns.size,
-      at => source.at(row, all_columns[at]).ldexp(-scales[at].exponent),
+      at => source.at(row, all_columns[at]).ldexp(-lengths[at].exponent),
     )
   }))
 
@@ -62,7 +58,7 @@ pub fn System.new(accumulator: Accumulator, columns: [Int], rows: Int, tolerance
     if has_intercept and is_swamped(table, at, share, response_share) { 0.0 } else { share }
   })
 
-  var system = System { table, scales, rows, has_intercept, is_fitted: [], diagonals: [] }
+  var system = System { table, lengths, rows, has_intercept, is_fitted: [], diagonals: [] }
   for column in 0..columns.size {
     // With n rows, any n fitted columns explain all the others, whatever the rounding.
     is_redundant = system.degrees_of_freedom() == 0
@@ -97,52 +93,23 @@ const least_trace = 1e-280
 fn System.has_faded_away(self, column: Int, share: F64) -> Bool {
   if share < least_share { return true }
 
-  trace = (share.sqrt() * @spread(column)).ldexp(@scales[column].exponent)
-  share < settled_share and trace < least_trace * max(1.0, @length(@response()).float())
+  trace = (share.sqrt() * @spread(column)).ldexp(@lengths[column].exponent)
+  share < settled_share and trace < least_trace * max(1.0, @lengths[@response()].float())
 }
 
 // A column's diagonal cell is the length of the part that the earlier columns don't explain.
-//
-// The tolerance alone would miss a small difference of large columns, such as a duration beside its
-// start and end times. What's left of that is the rounding error of the large ones. That goes by
-// their lengths about zero, since an offset is rounded along with the rest of a value.
 fn System.is_explained(self, column: Int, tolerance: F64) -> Bool {
-  var parts = @rounded_length(column)
-  for earlier, multiple in @table.regress(column) {
-    parts += multiple.abs() * @rounded_length(earlier)
-  }
-
-  @table.at(column, column) <= max(tolerance * @spread(column), @rounding() * parts)
+  rounding = @allowance().in_fit(@table.regress(column), @lengths, @is_fitted.has(true))
+  @table.at(column, column) <= max(tolerance * @spread(column), rounding)
 }
 
-// Returns the length that a column's rounding error is a share of.
-//
-// A smaller value is rounded as coarsely as the smallest normal float, and no carry can hold what
-// each row loses. That error would pass for a part that the earlier columns don't explain. Until
-// one of those is kept, nothing is explained, and any length is real.
-fn System.rounded_length(self, column: Int) -> F64 {
-  scale = @scales[column]
-  if not @is_fitted.has(true) { return scale.length }
-  max(scale.length, (F64(@rows) * F64.smallest_normal()).ldexp(-scale.exponent))
-}
-
-// The allowance for rounding stops growing here, or a long stream would hide real predictors. The
-// carries keep the error to a few epsilons at any length. The rest of the room is for summaries
-// that were made without them, which are commonly off by up to 100.
-const max_rounding_rows = 4096
-
-// How much of a column's length may be rounding error, in a table of that many rows and columns.
-pub fn rounding_share(rows: Int, columns: Size) -> F64 {
-  4.0 * F64.epsilon() * F64(min(rows, max_rounding_rows) + columns).sqrt()
-}
-
-fn System.rounding(self) -> F64 { rounding_share(@rows, @table.size) }
+pub fn System.allowance(self) -> Allowance { Allowance(@rows, @table.size) }
 
 fn System.response(self) -> Int { @table.size - 1 }
 
 // Converts a coefficient to the caller's units.
 fn System.unscale(self, column: Int, value: F64) -> F64 {
-  value.ldexp(@scales[@response()].exponent - @scales[column].exponent)
+  value.ldexp(@lengths[@response()].exponent - @lengths[column].exponent)
 }
 
 // Returns each column's estimate, or none if it was left out.
@@ -194,23 +161,23 @@ fn System.scaled_deviation(self) -> F64? {
 }
 
 pub fn System.residual_sum_of_squares(self) -> F64 {
-  @scaled_residual().ldexp(@scales[@response()].exponent).powi(2)
+  @scaled_residual().ldexp(@lengths[@response()].exponent).powi(2)
 }
 
 pub fn System.residual_standard_error(self) -> F64? {
-  @scaled_deviation().map(deviation => deviation.ldexp(@scales[@response()].exponent))
+  @scaled_deviation().map(deviation => deviation.ldexp(@lengths[@response()].exponent))
 }
 
 // The residual standard error, with all its digits however small it is.
 pub fn System.deviation(self) -> Wide? {
-  @scaled_deviation().map(deviation => Wide(deviation, @scales[@response()].exponent))
+  @scaled_deviation().map(deviation => Wide(deviation, @lengths[@response()].exponent))
 }
 
 // Returns the share of the response's squared spread that the predictors explain. That's none if
 // the spread is only rounding error.
 pub fn System.r_squared(self) -> F64? {
   total = @spread(@response())
-  if total <= @rounding() * @scales[@response()].length { return none }
+  if total <= @allowance().share * @lengths[@response()].fraction { return none }
   1.0 - (@scaled_residual() / total).powi(2)
 }
 
@@ -248,21 +215,17 @@ pub fn System.forecasts(self, values: [F64]) -> List<Forecast> {
 
 // Returns a cell of the table in the caller's units.
 fn System.cell(self, row: Int, column: Int) -> Wide {
-  Wide(@table.at(row, column), @scales[column].exponent)
+  Wide(@table.at(row, column), @lengths[column].exponent)
 }
 
-// Returns a column's length about zero. This and the next two are in the caller's units as well.
-pub fn System.length(self, column: Int) -> Wide {
-  Wide(@scales[column].length, @scales[column].exponent)
-}
-
-// Returns the length of the part of a column that the earlier kept ones don't explain.
+// Returns the length of the part of a column that the earlier kept ones don't explain. This and the
+// next are in the caller's units as well.
 pub fn System.unexplained(self, column: Int) -> Wide {
-  Wide(@diagonals[column], @scales[column].exponent)
+  Wide(@diagonals[column], @lengths[column].exponent)
 }
 
 // Returns the multiples of the earlier columns whose sum comes closest to this one.
 pub fn System.multiples(self, column: Int) -> List<Wide> {
   scaled = @table.regress(column)
-  List.filled_by(column, at => Wide(scaled[at], @scales[column].exponent - @scales[at].exponent))
+  List.filled_by(column, at => Wide(scaled[at], @lengths[column].exponent - @lengths[at].exponent))
 }

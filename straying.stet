@@ -3,7 +3,8 @@
 // A row's gap is a predictor's value, less what the earlier kept columns give for it, times the
 // root of the row's weight.
 
-import ./solving { System, rounding_share }
+import ./rounding { Allowance }
+import ./solving { System }
 import ./wide { Wide }
 
 // A predictor has strayed if its gaps are more than this many times the baseline's.
@@ -31,30 +32,16 @@ pub spec fn is_redundant_predictor(system: System, column: Int) -> Bool {
 pub fn relations_in(system: System) -> List<Relation> {
   claim every relation in result { is_redundant_predictor(system, relation.column) }
 
-  lengths = List.filled_by(system.is_fitted.size, column => system.length(column))
   var relations = List<Relation>()
-  for column in Int(system.has_intercept)..lengths.size {
+  for column in Int(system.has_intercept)..system.is_fitted.size {
     if system.is_fitted[column] { continue }
 
     multiples = system.multiples(column)
-    rounding = rounding_of(multiples, lengths, system.rows)
+    rounding = system.allowance().in_gaps(multiples, system.lengths)
     relations.push(Relation { column, multiples, gap: system.unexplained(column), rounding })
   }
 
   relations
-}
-
-// Returns the length of the rounding error that may be in the gaps of `count` rows, from the
-// lengths of their columns. It's the allowance by which a fit finds a predictor redundant.
-fn rounding_of(multiples: [Wide], lengths: [Wide], count: Int) -> Wide {
-  // A smaller value is rounded as coarsely as the smallest normal float.
-  floor = Wide(F64(count) * F64.smallest_normal())
-  var parts = lengths[multiples.size].plus(floor)
-  for column, multiple in multiples {
-    parts = parts.plus(multiple.abs().times(lengths[column].plus(floor)))
-  }
-
-  parts.times(Wide(rounding_share(count, lengths.size + 1)))
 }
 
 pub fn strayed_columns(system: System, relations: [Relation], later: NewRows) -> List<Int> {
@@ -73,8 +60,11 @@ pub fn strayed_columns(system: System, relations: [Relation], later: NewRows) ->
   // rows or by their weight. A row's weight is divided out here, so that it can't take a value
   // beyond what a float holds. The intercept's length is the root of the total weight.
   by_count = Wide(F64(later.count) / F64(system.rows)).over(Wide(later.weight)).sqrt()
-  by_weight = if system.has_intercept { lengths[0].over(system.length(0)) } else { Wide(0.0) }
+  by_weight = if system.has_intercept { lengths[0].over(system.lengths[0]) } else { Wide(0.0) }
   proportion = if by_weight.exceeds(by_count) { by_weight } else { by_count }
+
+  // The new rows were rounded too, and a long period more than one row.
+  own_allowance = Allowance(later.count, system.lengths.size)
   strays = relations.filter(relation => {
     column = relation.column
     gap = root_of_sum(later.rows.size, at => {
@@ -82,7 +72,7 @@ pub fn strayed_columns(system: System, relations: [Relation], later: NewRows) ->
     })
 
     reach = root_of_sum(later.rows.size, at => forecasts[at][column].leverage)
-    own_rounding = rounding_of(relation.multiples, lengths, later.count)
+    own_rounding = own_allowance.in_gaps(relation.multiples, lengths)
     gap.exceeds(relation.limit(proportion, reach).plus(own_rounding))
   })
 

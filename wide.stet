@@ -4,7 +4,7 @@
 // overflow or vanish as a float, even though the answer fits in one.
 
 // It stands for `fraction * 2^exponent`. The fraction is 0, or else from 0.5 to 1 in size.
-pub type Wide { fraction: F64, exponent: Int }
+pub type Wide { pub readonly fraction: F64, pub readonly exponent: Int }
 
 // Returns `value * 2^exponent`, for a finite value.
 pub fn Wide.new(value: F64, exponent: Int = 0) -> Wide {

@@ -187,6 +187,16 @@ test "variation that is too small for a float's full digits is still fitted" {
   expect agrees(coefficient(summary_of(["a"], rows).fit(), "a"), 0.8, digits)
 }
 
+// rounding.stet says how the two allowances differ. Here they're 48 and 66 of the smallest float.
+test "near the smallest normal float, a gap has a larger allowance than a fit's variation has" {
+  (level, moved) = (3e-308, 3e-308 + 60.0 * 5e-324)
+  varied = summary_of(["x"], rows_of([[level, 1e-308], [moved, 1e-308]]))
+  expect varied.fit(tolerance: 0.0).redundant().is_empty()
+
+  constant = summary_of(["x"], rows_of([[level, 3.0], [level, 5.0]]))
+  expect constant.baseline().predict([moved]).strayed.is_empty()
+}
+
 test "without an intercept, an exact multiple of a tiny predictor is redundant" {
   (unit, weight) = (F64(1).ldexp(-1000), each(1e-36, 1e-30))
   rows = [(1.0, 10.0), (2.0, 12.0), (3.0, 15.0), (5.0, 16.0), (7.0, 19.0)].map(((u, v)) => {
