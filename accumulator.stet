@@ -81,7 +81,7 @@ inline fn Accumulator.take_means(edit self) -> Means { @means.take() else @known
 inline fn Accumulator.put_back(edit self, take means: Means) {
   if @has_intercept {
     // This can't wait for the end of a batch, since the next row can hide the signs.
-    means.drop_swamped(@table)
+    means.mark_swamped(@table)
     means.write_to(edit @table)
   }
 

@@ -177,7 +177,9 @@ fn is_finite(estimate: Estimate) -> Bool {
   estimate.coefficient.is_finite()
 }
 
-// Names the predictors that earlier ones explain.
+// Names the predictors that have no coefficient. The intercept and the earlier kept predictors
+// explain each to within the tolerance or rounding, or else it settled at one value, and has since
+// faded away or been swamped.
 pub fn Fit.redundant(self) -> List<Text> {
   claim every term in @terms {
     if term.estimate is none { result.has(term.name) }

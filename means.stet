@@ -13,11 +13,19 @@ import ./triangle { Fade, Rotation, Triangle }
 pub data Means { root_weight: F64, carry: F64, columns: List<Mean> }
 
 // It stands for `origin + offset / root_weight`. The rows whose value isn't the origin have at most
-// `share` of the weight. That's 0 if nothing usable is left of them.
+// `share` of the weight.
 pub data Mean { origin: F64, offset: F64, carry: F64, share: F64 }
 
+// The share of a column that has no variation left to fit. There are three ways to get it:
+// - The column is constant, and every row has had the origin.
+// - The rows that didn't have faded to a share that is too small for a float.
+// - Those rows were swamped, and `mark_swamped` gave up on them.
+// Nothing needs to tell them apart. A fit names the column redundant, and the next row with another
+// value gives it a share again.
+pub const nothing_left = 0.0
+
 inline fn Mean.constant(value: F64) -> Mean {
-  Mean { origin: value, offset: 0.0, carry: 0.0, share: 0.0 }
+  Mean { origin: value, offset: 0.0, carry: 0.0, share: nothing_left }
 }
 
 internal fn Means.new(size: Size) -> Means {
@@ -101,7 +109,7 @@ inline fn Join.share(self, own: F64, other: F64) -> F64 {
   sum = @rotation.cosine.powi(2) * own + @rotation.sine.powi(2) * other
 
   // A smaller share could be rounded back to itself for ever, and is slow to multiply.
-  if sum < F64.smallest_normal() { 0.0 } else { min(sum, 1.0) }
+  if sum < F64.smallest_normal() { nothing_left } else { min(sum, 1.0) }
 }
 
 // The offset is infinite if a light row's huge value is taken as the origin of heavy ones. The
@@ -122,13 +130,13 @@ inline fn Mean.measured_from(self, origin: F64, root_weight: F64) -> Mean {
   }
 }
 
-// Gives up on the light rows of each column that they no longer give a coefficient for. This must
-// follow each row or shard that a table with an intercept takes, since the next can hide the signs.
-internal fn Means.drop_swamped(edit self, table: Triangle) {
+// Gives up on the light rows of each predictor that they no longer give a coefficient for, so that
+// a later fit leaves it out. The table has an intercept, and keeps the predictor's column.
+internal fn Means.mark_swamped(edit self, table: Triangle) {
   response = @columns.size - 1
   response_share = @columns[response].share
   for at, edit mean in @columns[..response] {
-    if is_swamped(table, 1 + at, mean.share, response_share) { mean.share = 0.0 }
+    if is_swamped(table, 1 + at, mean.share, response_share) { mean.share = nothing_left }
   }
 }
 

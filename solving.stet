@@ -1,8 +1,11 @@
 // Least squares on some of the columns of a triangular table.
 
+part redundancy
+
 import ./accumulator { Accumulator }
+import ./means { nothing_left }
 import ./rounding { Allowance }
-import ./swamping { is_swamped }
+import ./swamping
 import ./triangle { Triangle }
 import ./wide { Wide }
 
@@ -32,8 +35,8 @@ pub type System {
   diagonals: List<F64>,
 }
 
-// Takes the given columns of a table that stands for `rows` rows, and leaves out each one that
-// those before it explain, or that has faded away.
+// Takes the given columns of a table that stands for `rows` rows, and leaves out those that are
+// redundant.
 pub fn System.new(accumulator: Accumulator, columns: [Int], rows: Int, tolerance: F64) -> System {
   require rows >= 0
   claim result.rows == rows and result.is_fitted.size == columns.size
@@ -53,17 +56,15 @@ pub fn System.new(accumulator: Accumulator, columns: [Int], rows: Int, tolerance
   }))
 
   // The columns' new order can swamp one too, and leaving another out would hide the signs.
-  own_shares = List.filled_by(columns.size, at => {
-    (share, response_share) = (shares[columns[at]], shares[source.size - 1])
-    if has_intercept and is_swamped(table, at, share, response_share) { 0.0 } else { share }
+  response_share = shares[source.size - 1]
+  are_swamped = List.filled_by(columns.size, at => {
+    has_intercept and swamping.is_swamped(table, at, shares[columns[at]], response_share)
   })
 
   var system = System { table, lengths, rows, has_intercept, is_fitted: [], diagonals: [] }
   for column in 0..columns.size {
-    // With n rows, any n fitted columns explain all the others, whatever the rounding.
-    is_redundant = system.degrees_of_freedom() == 0
-      or system.has_faded_away(column, own_shares[column])
-      or system.is_explained(column, tolerance)
+    share = shares[columns[column]]
+    is_redundant = system.is_redundant(column, share, are_swamped[column], tolerance)
     system.diagonals.push(system.table.at(column, column))
     if is_redundant { system.table.leave_out(column) }
     system.is_fitted.push(not is_redundant)
@@ -76,31 +77,6 @@ pub fn System.new(accumulator: Accumulator, columns: [Int], rows: Int, tolerance
 // row holds all that the mean adds to a column, so the rows below it hold the rest.
 fn System.spread(self, column: Int) -> F64 {
   @table.column_length(column, from_row: Int(@has_intercept))
-}
-
-// A column has settled once it varies in less than this share of the weight.
-const settled_share = 1e-6
-
-// In ordinary units this is reached first, so a column and its multiples fade away together.
-const least_share = 1e-250
-
-// This leaves 28 digits to spare at each end of a float's range.
-const least_trace = 1e-280
-
-// A settled column's trace is about the size of its cells in the heavy rows, and its coefficient
-// stops following those rows if they underflow. Its standard error goes by the response's length
-// over its spread, and mustn't overflow.
-fn System.has_faded_away(self, column: Int, share: F64) -> Bool {
-  if share < least_share { return true }
-
-  trace = (share.sqrt() * @spread(column)).ldexp(@lengths[column].exponent)
-  share < settled_share and trace < least_trace * max(1.0, @lengths[@response()].float())
-}
-
-// A column's diagonal cell is the length of the part that the earlier columns don't explain.
-fn System.is_explained(self, column: Int, tolerance: F64) -> Bool {
-  rounding = @allowance().in_fit(@table.regress(column), @lengths, @is_fitted.has(true))
-  @table.at(column, column) <= max(tolerance * @spread(column), rounding)
 }
 
 pub fn System.allowance(self) -> Allowance { Allowance(@rows, @table.size) }

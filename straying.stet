@@ -1,7 +1,7 @@
 // Finds the redundant predictors that new rows have moved away from what a baseline saw of them.
 //
-// A row's gap is a predictor's value, less what the earlier kept columns give for it, times the
-// root of the row's weight.
+// A row's gap is a predictor's value, less what the earlier kept columns give for it. The length
+// of some rows' gaps is the root of the sum of weight × gap².
 
 import ./rounding { Allowance }
 import ./solving { System }
@@ -16,12 +16,13 @@ pub type Relation {
   multiples: List<Wide>,
 
   // The length of the gaps, and how much of that may be rounding error.
-  gap: Wide,
+  gap_length: Wide,
   rounding: Wide,
 }
 
 // Stands for `count` rows, with a value for each of the baseline's columns but the response. A
-// period is given as its table's rows, whose gaps have the same length as those of its own.
+// period is given as its table's rows, whose gaps have the same length as those of its own. One row
+// is given with its weight beside it, and its gap is measured as if that were 1.
 pub data NewRows { rows: List<List<F64>>, count: Int, weight: F64 = 1.0 }
 
 pub spec fn is_redundant_predictor(system: System, column: Int) -> Bool {
@@ -38,7 +39,7 @@ pub fn relations_in(system: System) -> List<Relation> {
 
     multiples = system.multiples(column)
     rounding = system.allowance().in_gaps(multiples, system.lengths)
-    relations.push(Relation { column, multiples, gap: system.unexplained(column), rounding })
+    relations.push(Relation { column, multiples, gap_length: system.unexplained(column), rounding })
   }
 
   relations
@@ -67,13 +68,13 @@ pub fn strayed_columns(system: System, relations: [Relation], later: NewRows) ->
   own_allowance = Allowance(later.count, system.lengths.size)
   strays = relations.filter(relation => {
     column = relation.column
-    gap = root_of_sum(later.rows.size, at => {
+    gap_length = root_of_sum(later.rows.size, at => {
       Wide(later.rows[at][column]).minus(forecasts[at][column].value).squared()
     })
 
     reach = root_of_sum(later.rows.size, at => forecasts[at][column].leverage)
     own_rounding = own_allowance.in_gaps(relation.multiples, lengths)
-    gap.exceeds(relation.limit(proportion, reach).plus(own_rounding))
+    gap_length.exceeds(relation.limit(proportion, reach).plus(own_rounding))
   })
 
   strays.map(relation => relation.column)
@@ -86,9 +87,9 @@ pub fn strayed_columns(system: System, relations: [Relation], later: NewRows) ->
 fn Relation.limit(self, proportion: Wide, reach: Wide) -> Wide {
   // Gaps that may be nothing but rounding error count for no more than such an error could.
   // Otherwise they would hide a broken relation in rows that are much lighter than the baseline's.
-  is_exact = not @gap.exceeds(@rounding)
+  is_exact = not @gap_length.exceeds(@rounding)
   scale = if is_exact and proportion.exceeds(reach) { reach } else { proportion }
-  Wide(max_growth).times(@gap).times(scale).plus(@rounding.times(reach))
+  Wide(max_growth).times(@gap_length).times(scale).plus(@rounding.times(reach))
 }
 
 fn root_of_sum(count: Size, term: fn(Int) -> Wide) -> Wide {

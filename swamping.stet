@@ -11,7 +11,7 @@ import ./triangle { Triangle }
 const max_excess = 1e10
 
 // Takes a table that has an intercept, and the shares of the weight that the column and the
-// response vary in. A share of 0 has nothing left to lose.
+// response vary in. A column with a share of 0 has nothing left to lose.
 pub inline fn is_swamped(table: Triangle, column: Int, share: F64, response_share: F64) -> Bool {
   0.0 < share < response_share / (max_excess * max_excess)
     and largest_product(table, column) > max_excess * (share / response_share).sqrt()
