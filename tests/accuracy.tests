@@ -1,23 +1,21 @@
 import random
 import rowfit { Fit }
 import ./helpers {
-  Row, Samples, agrees, coefficient, expect_same_fit, intercept, rows_of, sample_names,
+  Row, Samples, Subset, agrees, coefficient, expect_same_fit, intercept, rows_of, sample_names,
   standard_error, summary_of,
 }
 import ./model { exact_fit }
 
-type Position = Int where 0 <= it < 4
-
 test "any subset, in any order, has the exact fit" (
   samples: Samples,
-  picks: List<Position>,
+  subset: Subset,
   has_intercept: Bool,
 ) {
   rows = samples.map(sample => sample.row())
-  chosen = Set.of(picks.map(pick => Int(pick))).keys()
   summary = summary_of(sample_names, rows, has_intercept)
-  fit = summary.fit_subset(chosen.map(at => sample_names[at]))
-  expect_same_fit(fit, exact_fit(sample_names, rows, chosen, has_intercept), digits: 10, floor: 1.0)
+  fit = summary.fit_subset(subset.names())
+  exact = exact_fit(sample_names, rows, subset.positions(), has_intercept)
+  expect_same_fit(fit, exact, digits: 10, floor: 1.0)
 }
 
 // The row of a redundant column holds a share of the later columns, which mustn't be lost.

@@ -1,11 +1,10 @@
 import bytes
-import json
-import rowfit { Baseline, Comparison, Summary }
+import rowfit { Comparison, Summary }
+import ./arrivals { from_saved_shards }
 import ./helpers {
-  Row, agrees, doubled, error_of, expect_uncertainty, line_rows, rounds_to, rows_of, summary_of,
+  Row, agrees, doubled, error_of, expect_uncertainty, line, line_rows, rounds_to, rows_of,
+  summary_of,
 }
-
-fn line() -> Baseline { summary_of(["x"], line_rows).baseline() }
 
 // Daily averages, weighted by their days. The last is rejected.
 const month_names: List<Text> = ["other", "x"]
@@ -24,14 +23,7 @@ fn expect_the_months_saving(comparison: Comparison) {
 }
 
 test "a period has its totals, and a saving with an interval" {
-  expect_the_months_saving(line().compare(summary_of(month_names, months)))
-}
-
-fn from_saved_shards(names: [Text], rows: [Row], cut: Int) -> Summary {
-  var merged = json.decode<Summary>(json.encode(summary_of(names, rows[..cut])))
-  saved = bytes.encode(summary_of(names, rows[cut..]))
-  merged.merge(bytes.try_decode<Summary>(saved) else panic("it wasn't read back"))
-  merged
+  expect_the_months_saving(line().baseline().compare(summary_of(month_names, months)))
 }
 
 test "shards that are saved, read and merged have the same saving" {
@@ -41,14 +33,19 @@ test "shards that are saved, read and merged have the same saving" {
 
 test "a period of one row is as uncertain as a new reading" {
   period = summary_of(["x"], rows_of([[5.0, 19.0]]))
-  expect agrees(line().compare(period).saving, 2.0, 13)
-  expect_uncertainty(line().compare(period).uncertainty, "0.748331", "-0.3815", "4.3815")
-  expect_uncertainty(line().compare(period, 0.99).uncertainty, "0.748331", "-2.3709", "6.3709")
+  expect agrees(line().baseline().compare(period).saving, 2.0, 13)
+  expect_uncertainty(line().baseline().compare(period).uncertainty, "0.748331", "-0.3815", "4.3815")
+  expect_uncertainty(
+    line().baseline().compare(period, 0.99).uncertainty,
+    "0.748331",
+    "-2.3709",
+    "6.3709",
+  )
 }
 
 test "a baseline of no predictors measures a saving from the mean" {
   period = summary_of(["x"], rows_of([[7.0, 11.0], [9.0, 13.0]]))
-  comparison = summary_of(["x"], line_rows).baseline_subset([]).compare(period)
+  comparison = line().baseline_subset([]).compare(period)
   expect rounds_to(comparison.expected_total, "28.8000") and rounds_to(comparison.saving, "4.80000")
   expect_uncertainty(comparison.uncertainty, "5.86856", "-11.4937", "21.0937")
 }
@@ -77,11 +74,10 @@ test "a period needs an intercept, even if the baseline has none" {
 
 test "a period that can't be compared is refused, with its cause" {
   period = summary_of(month_names, months)
-  expect line().compare(summary_of(month_names, months[3..])) fails :empty_period
-  expect line().compare(summary_of(["z"], line_rows[..each(0, 5)])) fails :period_lacks_predictor(
-    "x"
-  )
-  expect line().compare(period, level: each(0.4, 1.0)) fails :bad_level
+  expect line().baseline().compare(summary_of(month_names, months[3..])) fails :empty_period
+  without_x = summary_of(["z"], line_rows[..each(0, 5)])
+  expect line().baseline().compare(without_x) fails :period_lacks_predictor("x")
+  expect line().baseline().compare(period, level: each(0.4, 1.0)) fails :bad_level
   expect Summary(["x"]).baseline().compare(period) fails :empty_baseline
 }
 
@@ -89,14 +85,14 @@ test "a period needs the redundant predictors too" {
   rows = line_rows.map(row => Row { ..row, values: row.values + [20.0] })
   expect summary_of(["x", "setpoint"], rows)
     .baseline()
-    .compare(summary_of(["x"], line_rows)) fails :period_lacks_predictor("setpoint")
+    .compare(line()) fails :period_lacks_predictor("setpoint")
 }
 
 test "a total that is too large for a float is refused" {
   (x, response) = each((1e200, 0.0), (0.0, 1e200))
   period = summary_of(["x"], [Row { values: [x], response, weight: 1e120 }])
   expect period.accepted_rows == 1
-  expect line().compare(period) fails :out_of_range
+  expect line().baseline().compare(period) fails :out_of_range
 }
 
 test "a total weight that is too large for a float still gives a saving that fits in one" {
@@ -108,7 +104,7 @@ test "a total weight that is too large for a float still gives a saving that fit
 }
 
 test "asking changes no summary" {
-  (earlier, later) = (summary_of(["x"], line_rows), summary_of(month_names, months))
+  (earlier, later) = (line(), summary_of(month_names, months))
   before = (bytes.encode(earlier), bytes.encode(later))
   _ = earlier.baseline().predict([5.0])
   _ = earlier.baseline().compare(later)

@@ -1,14 +1,15 @@
 // Compares faded summaries with least squares in exact fractions, on rows with the faded weights.
 
-import bytes
 import random
 import rowfit { Summary }
-import ./helpers { Row, Sample, add_as_batch, expect_same_fit, line_rows, sample_names, summary_of }
+import ./arrivals { reread }
+import ./helpers {
+  Row, Sample, Subset, add_as_batch, expect_same_fit, line, line_rows, sample_names, summary_of,
+}
 import ./model { accepted, exact_fit, faded }
 
 type Tenths = Int where 1 <= it <= 10
 type Few = List<Sample> where it.size <= 4
-type Position = Int where 0 <= it < 4
 type Arrival = added | in_a_batch | merged_in | merged_into
 
 // Some rows arrive, and then the summary is faded. A shard is faded before it's merged as well.
@@ -36,25 +37,22 @@ fn Step.arrive(self, edit summary: Summary) -> List<Row> {
 
 test "rows, merges and fades in any order give the exact fit of any subset" (
   steps: Steps,
-  picks: List<Position>,
+  subset: Subset,
   has_intercept: Bool,
 ) {
   var summary = Summary(sample_names, has_intercept), rows = List<Row>()
   for step in steps {
     rows = faded(rows + step.arrive(edit summary), F64(step.factor) / 10.0)
     summary.fade(F64(step.factor) / 10.0)
-    if step.is_saved {
-      summary = bytes.try_decode<Summary>(bytes.encode(summary)) else panic("it wasn't read back")
-    }
+    if step.is_saved { summary = reread(summary, :in_bytes) }
   }
 
   expect summary.accepted_rows == accepted(rows).size
   expect summary.rejected_rows == summary_of(sample_names, rows).rejected_rows
 
-  chosen = Set.of(picks.map(pick => Int(pick))).keys()
   tolerance = each(0.0, 0.4567891)
-  fit = summary.fit_subset(chosen.map(at => sample_names[at]), tolerance)
-  exact = exact_fit(sample_names, rows, chosen, has_intercept, tolerance: tolerance)
+  fit = summary.fit_subset(subset.names(), tolerance)
+  exact = exact_fit(sample_names, rows, subset.positions(), has_intercept, tolerance: tolerance)
   expect_same_fit(fit, exact, digits: 10, floor: 1.0)
 }
 
@@ -62,7 +60,7 @@ test "rows, merges and fades in any order give the exact fit of any subset" (
 test "the factors of many fades multiply to the last digits" {
   factor = each(F64(1).nextafter(0.0), 1.0 - 3e-15, 1.0 - 1e-9, 0.999_9)
   count = 100_000
-  var summary = summary_of(["x"], line_rows)
+  var summary = line()
   for _ in 0..count { summary.fade(factor) }
 
   exact = exact_fit(["x"], faded(line_rows, (F64(count) * factor.ln()).exp()), [0])

@@ -2,7 +2,7 @@
 
 import random
 import rowfit { Baseline, Summary, Uncertainty }
-import ./helpers { Row, Samples, sample_names, summary_of }
+import ./helpers { Row, Samples, Subset, sample_names, summary_of }
 import ./model { ExactBaseline, accepted, faded }
 
 // A number that is smaller than 1 may be off by as much as one of that size.
@@ -50,8 +50,6 @@ fn expect_exact_answers(
   expect prediction.strayed == one.strayed
 }
 
-type Position = Int where 0 <= it < 4
-
 // The later rows are stretched, so that gaps come on both sides of ten times the baseline's.
 type Stretch = Int where 1 <= it <= 20
 
@@ -59,7 +57,7 @@ test "any subset of merged shards gives the exact answers, at any tolerance" (
   shards: [Samples; 2],
   later: Samples,
   stretch: Stretch,
-  picks: List<Position>,
+  subset: Subset,
   has_intercept: Bool,
 ) {
   (first, second) = (shards[0].map(sample => sample.row()), shards[1].map(sample => sample.row()))
@@ -69,15 +67,15 @@ test "any subset of merged shards gives the exact answers, at any tolerance" (
     Row { ..sample.row(), values: sample.row().values.map(value => F64(stretch) * value) }
   })
 
-  chosen = Set.of(picks.map(pick => Int(pick))).keys()
   tolerance = each(0.0, 0.4567891, 0.9876543)
-  baseline = summary.baseline_subset(chosen.map(at => sample_names[at]), tolerance)
+  baseline = summary.baseline_subset(subset.names(), tolerance)
   rows = accepted(first + second)
   if rows.is_empty() {
     expect baseline.compare(summary_of(sample_names, period)) fails :empty_baseline
   } else if accepted(period).is_empty() {
     expect baseline.compare(summary_of(sample_names, period)) fails :empty_period
   } else {
+    chosen = subset.positions()
     model = ExactBaseline { names: sample_names, rows, chosen, has_intercept, tolerance }
     expect_exact_answers(baseline, model, period, digits: 9)
   }

@@ -1,13 +1,13 @@
 import bytes
-import json
 import rowfit { BadFactor, Summary }
+import ./arrivals { reread }
 import ./helpers {
-  Row, agrees, error_of, expect_estimate, expect_the_line_at_five, intercept, line_rows, rounds_to,
-  rows_of, summary_of,
+  Row, agrees, error_of, expect_estimate, expect_the_line_at_five, intercept, line, line_rows,
+  rounds_to, rows_of, summary_of,
 }
 
 fn faded_line(factors: [F64]) -> Summary {
-  var summary = summary_of(["x"], line_rows)
+  var summary = line()
   for factor in factors { summary.fade(factor) }
   summary
 }
@@ -27,11 +27,7 @@ type Arrival = added | merged_in | merged_into
 
 test "later rows keep their weights, however they arrive" {
   faded = faded_line([0.25])
-  var summary = match each("kept", "bytes", "JSON") {
-    "kept" => faded
-    "bytes" => bytes.try_decode<Summary>(bytes.encode(faded)) else panic("it wasn't read back")
-    else => json.decode<Summary>(json.encode(faded))
-  }
+  var summary = each(faded, reread(faded, :in_bytes), reread(faded, :in_json))
 
   later = rows_of([[5.0, 18.0], [6.0, 19.0]])
   match each(Arrival.all) {
@@ -73,7 +69,7 @@ test "one row after a deep fade leaves the earlier rows their slope, until it hi
 }
 
 test "only a baseline that is made afterwards has the faded weights" {
-  var summary = summary_of(["x"], line_rows)
+  var summary = line()
   first = summary.baseline()
   summary.fade(0.25)
   expect_the_line_at_five(first.predict([5.0]))
@@ -94,7 +90,7 @@ test "a period's totals have the faded weights" {
 
   period.fade(0.5)
   _ = period.add([4.0], 17.5, weight: 10.0)
-  comparison = summary_of(["x"], line_rows).baseline().compare(period)
+  comparison = line().baseline().compare(period)
   expect agrees(comparison.actual_total, 490.0, 14) and agrees(comparison.expected_total, 537.0, 14)
   expect agrees(comparison.saving, 47.0, 13)
   expect rounds_to(error_of(comparison.uncertainty), "8.98146")

@@ -1,17 +1,10 @@
 // Fades add up, so ordinary rows can be taken below what a float holds.
 
 import bytes
-import json
 import rowfit { Summary }
+import ./arrivals { expect_to_read_back }
 import ./helpers {
   Row, agrees, coefficient, doubled, expect_same_fit, line_rows, rows_of, summary_of,
-}
-
-fn expect_to_read_back(summary: Summary) {
-  saved = bytes.encode(summary)
-  expect bytes.try_decode<Summary>(saved) is some(read_back) and bytes.encode(read_back) == saved
-  text = json.encode(summary)
-  expect json.try_decode<Summary>(text) is some(read_back) and bytes.encode(read_back) == saved
 }
 
 test "a predictor that fades to nothing leaves the others their fit, and can be read back" {

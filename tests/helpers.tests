@@ -88,6 +88,14 @@ pub fn Sample.row(self) -> Row {
   Row { values: copy numbers[..4], response: numbers[4], weight: numbers[5] }
 }
 
+// Some of the samples' predictors, in any order.
+pub type Position = Int where 0 <= it < 4
+pub data Subset { picks: List<Position> }
+
+pub fn Subset.positions(self) -> List<Int> { Set.of(@picks.map(pick => Int(pick))).keys() }
+
+pub fn Subset.names(self) -> List<Text> { @positions().map(at => sample_names[at]) }
+
 // Returns a summary of the same rows, repeated 2^doublings times.
 pub fn doubled(take summary: Summary, doublings: Size) -> Summary {
   for _ in 0..doublings { summary.merge(copy summary) }
@@ -102,6 +110,8 @@ pub fn reread_without_means(summary: Summary) -> Summary {
 // Five rows of one predictor, whose fit is 10 + 2.2 x.
 pub const line_rows: List<Row> =
   rows_of([[0.0, 10.0], [1.0, 12.0], [2.0, 15.0], [3.0, 16.0], [4.0, 19.0]])
+
+pub fn line() -> Summary { summary_of(["x"], line_rows) }
 
 // Says whether a number is right to the digits that are written.
 pub fn rounds_to(number: F64, written: Str) -> Bool {

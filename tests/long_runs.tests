@@ -1,8 +1,8 @@
 // Rounding error mustn't build up, whatever the weights and however the rows reach a summary.
 
-import bytes
 import random
 import rowfit { Summary }
+import ./arrivals { reread }
 import ./helpers { Row, add_as_batch, agrees, doubled, intercept }
 
 type Way = one_by_one | in_one_batch | as_shards | into_each_shard | saved_after_each | faded
@@ -21,7 +21,7 @@ fn summarize(rows: [Row], way: Way) -> Summary {
     }
     :saved_after_each => for row in rows {
       add(edit summary, row)
-      summary = bytes.try_decode<Summary>(bytes.encode(summary)) else panic("it wasn't read back")
+      summary = reread(summary, :in_bytes)
     }
     :faded => for row in rows {
       summary.fade(0.999_999)

@@ -1,24 +1,22 @@
-import rowfit { Baseline, Refusal, Summary, WrongSize }
+import rowfit { Refusal, Summary, WrongSize }
 import ./helpers {
-  Row, Samples, agrees, doubled, error_of, expect_the_line_at_five, expect_uncertainty, line_rows,
-  rounds_to, rows_of, sample_names, summary_of,
+  Row, Samples, agrees, doubled, error_of, expect_the_line_at_five, expect_uncertainty, line,
+  line_rows, rounds_to, rows_of, sample_names, summary_of,
 }
 
-fn line() -> Baseline { summary_of(["x"], line_rows).baseline() }
-
 test "a prediction has an interval for the expected response, and one for a new reading" {
-  expect_the_line_at_five(line().predict([5.0]))
-  expect line().predict([5.0]).strayed.is_empty()
+  expect_the_line_at_five(line().baseline().predict([5.0]))
+  expect line().baseline().predict([5.0]).strayed.is_empty()
 }
 
 test "a weight narrows only the reading's interval, and a level widens both" {
-  prediction = line().predict([5.0], weight: 4.0, level: 0.99)
+  prediction = line().baseline().predict([5.0], weight: 4.0, level: 0.99)
   expect_uncertainty(prediction.uncertainty, "0.541603", "17.8365", "24.1635")
   expect_uncertainty(prediction.reading_uncertainty, "0.600000", "17.4955", "24.5045")
 }
 
 test "rows that its summary takes later don't change a baseline" {
-  var summary = summary_of(["x"], line_rows)
+  var summary = line()
   baseline = summary.baseline()
   _ = summary.add([9.0], 100.0)
   expect_the_line_at_five(baseline.predict([5.0]))
@@ -40,7 +38,7 @@ test "a subset takes its values in its own order, and a redundant one adds nothi
 }
 
 test "a baseline of no predictors expects the mean" {
-  prediction = summary_of(["x"], line_rows).baseline_subset([]).predict([])
+  prediction = line().baseline_subset([]).predict([])
   expect rounds_to(prediction.expected, "14.4000")
   expect rounds_to(error_of(prediction.uncertainty), "1.56844")
   expect rounds_to(error_of(prediction.reading_uncertainty), "3.84187")
@@ -57,7 +55,7 @@ test "an interval goes by the baseline's degrees of freedom, from one to billion
   expect rounds_to(few.expected, "22.3333")
   expect_uncertainty(few.uncertainty, "1.17851", "7.35893", "37.3077")
 
-  many = doubled(summary_of(["x"], line_rows), 30).baseline().predict([5.0])
+  many = doubled(line(), 30).baseline().predict([5.0])
   expect_uncertainty(many.reading_uncertainty, "0.400000", "20.2160", "21.7840")
 }
 
@@ -85,12 +83,16 @@ test "a baseline has the fit that its summary gives" (samples: Samples, has_inte
 }
 
 test "a row that can't be predicted is refused, with its cause" {
-  expect line().predict([1.0, 2.0]) fails :wrong_size(WrongSize { expected: 1, given: 2 })
-  expect line().predict([rowfit.missing]) fails :bad_value("x")
-  expect line().predict([F64.infinity()]) fails :bad_value("x")
-  expect line().predict([1e308]) fails :out_of_range
+  expect line().baseline().predict([1.0, 2.0]) fails :wrong_size(WrongSize {
+    expected: 1,
+    given: 2,
+  })
+
+  expect line().baseline().predict([rowfit.missing]) fails :bad_value("x")
+  expect line().baseline().predict([F64.infinity()]) fails :bad_value("x")
+  expect line().baseline().predict([1e308]) fails :out_of_range
   for weight in [0.0, -1.0, F64.infinity(), F64.nan()] {
-    expect line().predict([5.0], weight) fails :bad_weight
+    expect line().baseline().predict([5.0], weight) fails :bad_weight
   }
 
   expect Summary(["x"]).baseline().predict([5.0]) fails :empty_baseline
@@ -106,8 +108,8 @@ test "a level is from 0.5 to 0.999999, even where there are no intervals" {
 }
 
 test "an answer is refused if just its interval is too large" {
-  expect agrees(line().predict([7e307], level: 0.5).expected, 1.54e308, 13)
-  expect line().predict([7e307], level: 0.99) fails :out_of_range
+  expect agrees(line().baseline().predict([7e307], level: 0.5).expected, 1.54e308, 13)
+  expect line().baseline().predict([7e307], level: 0.99) fails :out_of_range
 }
 
 test "an answer that fits in a float is given, whatever the units" {
@@ -119,7 +121,7 @@ test "an answer that fits in a float is given, whatever the units" {
 }
 
 test "a reading of the smallest weight has a standard error" {
-  error = error_of(line().predict([5.0], weight: 5e-324).reading_uncertainty)
+  error = error_of(line().baseline().predict([5.0], weight: 5e-324).reading_uncertainty)
   expect agrees(error, F64(0.8 / 3.0).sqrt() / F64(5e-324).sqrt(), 13)
 }
 

@@ -1,8 +1,8 @@
 // Tells rounding error from real variation. Neither may pass for the other.
 
-import bytes
 import random
 import rowfit { Summary }
+import ./arrivals { reread }
 import ./helpers {
   Row, agrees, coefficient, doubled, expect_same_fit, rounds_to, rows_of, standard_error,
   summary_of,
@@ -49,7 +49,7 @@ test "saving a summary and reading it back after each row doesn't make up variat
   var summary = Summary(["time", "elapsed"])
   for at in 0..=10_000 {
     add_reading(edit summary, at)
-    summary = bytes.try_decode<Summary>(bytes.encode(summary)) else panic("it wasn't read back")
+    summary = reread(summary, :in_bytes)
   }
 
   expect_no_made_up_variation(summary)

@@ -2,6 +2,7 @@ import bytes
 import codec
 import json
 import rowfit { Summary }
+import ./arrivals { Format, expect_to_read_back, reread }
 import ./helpers {
   Samples, add_as_batch, agrees, coefficient, doubled, expect_same_fit, reread_without_means,
   rows_of, sample_names, standard_error, summary_of,
@@ -13,12 +14,8 @@ test "a summary reads back with the same counts and the very same fit" (
   has_intercept: Bool,
 ) {
   sent = summary_of(sample_names, samples.map(sample => sample.row()), has_intercept)
-  copies = [
-    bytes.try_decode<Summary>(bytes.encode(sent)),
-    json.try_decode<Summary>(json.encode(sent)),
-  ]
-  for each_copy in copies {
-    received = each_copy else panic("it wasn't read back")
+  for format in Format.all {
+    received = reread(sent, format)
     expect received.accepted_rows == sent.accepted_rows
       and received.rejected_rows == sent.rejected_rows
     expect received.fit() == sent.fit()
@@ -31,11 +28,7 @@ test "a summary that was read goes on just as the one that was written" (
   has_intercept: Bool,
 ) {
   var sent = summary_of(sample_names, earlier.map(sample => sample.row()), has_intercept)
-  var received = match each("bytes", "JSON") {
-    "bytes" => bytes.try_decode<Summary>(bytes.encode(sent)) else panic("it wasn't read back")
-    else => json.decode<Summary>(json.encode(sent))
-  }
-
+  var received = reread(sent, each(Format.all))
   rows = later.map(sample => sample.row())
   add_as_batch(edit sent, rows)
   add_as_batch(edit received, rows)
@@ -45,16 +38,12 @@ test "a summary that was read goes on just as the one that was written" (
 test "a summary of any floats reads back" (rows: List<(F64, F64, F64, F64)>, has_intercept: Bool) {
   var sent = Summary(["a", "b"], has_intercept)
   for (a, b, response, weight) in rows { _ = sent.add([a, b], response, weight) }
-  saved = bytes.encode(sent)
-  expect bytes.try_decode<Summary>(saved) is some(received) and bytes.encode(received) == saved
-  text = json.encode(sent)
-  expect json.try_decode<Summary>(text) is some(received) and bytes.encode(received) == saved
+  expect_to_read_back(sent)
 }
 
 test "a summary of the largest values reads back, however many rows it has" {
   sent = doubled(summary_of(["a"], rows_of([[1e290, -1e290]])), each(0, 10, 62))
-  expect bytes.try_decode<Summary>(bytes.encode(sent)) is some(received)
-    and received.fit() == sent.fit()
+  expect reread(sent, :in_bytes).fit() == sent.fit()
 }
 
 const without_carries =

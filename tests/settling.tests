@@ -1,12 +1,11 @@
 // A predictor settles when it stops varying, and the rows in which it did vary fade.
 
-import bytes
-import json
 import random { Rng }
 import rowfit { Fit, Summary }
+import ./arrivals { reread }
 import ./helpers {
-  Row, add_as_batch, agrees, coefficient, doubled, expect_same_fit, intercept, line_rows, rounds_to,
-  rows_of, standard_error, summary_of,
+  Row, add_as_batch, agrees, coefficient, doubled, expect_same_fit, intercept, line, line_rows,
+  rounds_to, rows_of, standard_error, summary_of,
 }
 import ./model { exact_fit, faded }
 
@@ -22,11 +21,7 @@ fn Arrival.add(self, edit summary: Summary, rows: [Row]) {
       summary.merge(shard)
     }
     :saved_before_each => for at, row in rows {
-      summary = if at % 2 == 0 {
-        bytes.try_decode<Summary>(bytes.encode(summary)) else panic("it wasn't read back")
-      } else {
-        json.decode<Summary>(json.encode(summary))
-      }
+      summary = if at % 2 == 0 { reread(summary, :in_bytes) } else { reread(summary, :in_json) }
 
       _ = summary.add(row.values, row.response, row.weight)
     }
@@ -328,7 +323,7 @@ test "a predictor that varies in the heaviest rows is kept, in any units" (seed:
 }
 
 test "a predictor that varies isn't taken for a settled one because its values are small" {
-  var faded_line = summary_of(["x"], line_rows)
+  var faded_line = line()
   for _ in 0..2 { faded_line.fade(1e-250) }
   expect agrees(coefficient(faded_line.fit(), "x"), 2.2, 13)
   expect rounds_to(standard_error(faded_line.fit(), "x"), "0.163299")

@@ -1,8 +1,7 @@
 // Sizes that generated inputs don't reach.
 
-import bytes
-import json
 import rowfit { Summary }
+import ./arrivals { reread }
 import ./helpers {
   Row, add_as_batch, agrees, coefficient, doubled, expect_same_fit, intercept, sample_names,
   standard_error, summary_of,
@@ -29,8 +28,8 @@ test "long shards lose no rows when they're sent and merged" {
   shard = summary_of(sample_names, List.filled(7000, block).flat_map(rows => rows))
   var merged = copy shard
   merged.merge(shard)
-  merged.merge(bytes.try_decode<Summary>(bytes.encode(shard)) else panic("it wasn't read back"))
-  merged.merge(json.decode<Summary>(json.encode(shard)))
+  merged.merge(reread(shard, :in_bytes))
+  merged.merge(reread(shard, :in_json))
   exact = exact_fit(sample_names, block, [0, 1, 2, 3], repeats: 4 * 7000)
   expect_same_fit(merged.fit(), exact, digits: 11)
 }

@@ -1,8 +1,7 @@
 // A settled predictor is swamped when the others' rounding error outweighs what its rows left.
 
-import bytes
-import json
 import rowfit { Summary }
+import ./arrivals { reread }
 import ./helpers { Row, add_as_batch, coefficient, expect_estimate, rounds_to, summary_of }
 
 const names: List<Text> = ["x", "z", "flag"]
@@ -45,12 +44,7 @@ test "a flag that one shard has swamped is still redundant after the next" {
 
 test "a swamped flag strays when it comes back, and is fitted again, even if it was saved" {
   swamped = swamped_by_a_shard()
-  var summary = match each("kept", "bytes", "JSON") {
-    "kept" => swamped
-    "bytes" => bytes.try_decode<Summary>(bytes.encode(swamped)) else panic("it wasn't read back")
-    else => json.decode<Summary>(json.encode(swamped))
-  }
-
+  var summary = each(swamped, reread(swamped, :in_bytes), reread(swamped, :in_json))
   baseline = summary.baseline()
   (off, on) = (baseline.predict([2.0, 1.0, 0.0]), baseline.predict([2.0, 1.0, 1.0]))
   expect rounds_to(off.expected, "102.843") and on.expected == off.expected

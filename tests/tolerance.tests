@@ -1,11 +1,11 @@
 // With an intercept, the tolerance is measured against a predictor's spread about its mean.
 
-import bytes
 import json
 import rowfit { Summary }
+import ./arrivals { from_saved_shards }
 import ./helpers {
-  Row, Samples, coefficient, doubled, expect_same_fit, intercept, rows_of, sample_names,
-  standard_error, summary_of,
+  Row, Samples, Subset, coefficient, doubled, expect_same_fit, intercept, rounds_to, rows_of,
+  sample_names, standard_error, summary_of,
 }
 import ./model { exact_fit }
 
@@ -15,9 +15,9 @@ test "a clock in milliseconds is a real predictor" {
   rows = rows_of(List.filled_by(5, at => [1.8e12 + 1000.0 * F64(at), responses[at]]))
   fit = summary_of(["clock"], rows).fit()
   expect fit.redundant().is_empty() and fit.degrees_of_freedom == 3
-  expect coefficient(fit, "clock").to_fixed(8) == "0.00220000"
-  expect standard_error(fit, "clock").to_fixed(7) == "0.0001633"
-  expect fit.r_squared is some(share) and share.to_fixed(5) == "0.98374"
+  expect rounds_to(coefficient(fit, "clock"), "0.00220000")
+  expect rounds_to(standard_error(fit, "clock"), "0.0001633")
+  expect fit.r_squared is some(share) and rounds_to(share, "0.98374")
 }
 
 test "a tolerance that catches a rounded Fahrenheit reading keeps air pressure" {
@@ -33,8 +33,8 @@ test "a tolerance that catches a rounded Fahrenheit reading keeps air pressure" 
   summary = summary_of(["celsius", "fahrenheit", "pascals"], rows)
   fit = summary.fit(tolerance: 0.01)
   expect fit.redundant() == ["fahrenheit"]
-  expect coefficient(fit, "celsius").to_fixed(5) == "-3.14012"
-  expect coefficient(fit, "pascals").to_fixed(7) == "0.0113551"
+  expect rounds_to(coefficient(fit, "celsius"), "-3.14012")
+  expect rounds_to(coefficient(fit, "pascals"), "0.0113551")
   expect summary.fit(tolerance: 0.001).redundant().is_empty()
 
   swapped = summary.fit_subset(["pascals", "fahrenheit", "celsius"], tolerance: 0.01)
@@ -46,10 +46,9 @@ test "one very precise row makes no predictor redundant" {
   rows.insert(each(0..=3), Row { values: [1.0], response: 3.0, weight: 1e20 })
   fit = summary_of(["x"], rows).fit()
   expect fit.redundant().is_empty()
-  expect intercept(fit).to_fixed(6) == "0.857143"
-    and coefficient(fit, "x").to_fixed(6) == "2.142857"
-  expect fit.intercept?.standard_error is some(error) and error.to_fixed(6) == "0.159719"
-  expect standard_error(fit, "x").to_fixed(6) == "0.159719"
+  expect rounds_to(intercept(fit), "0.857143") and rounds_to(coefficient(fit, "x"), "2.142857")
+  expect fit.intercept?.standard_error is some(error) and rounds_to(error, "0.159719")
+  expect rounds_to(standard_error(fit, "x"), "0.159719")
 }
 
 // Of b's spread of 10, a leaves 6 unexplained.
@@ -64,11 +63,11 @@ fn rows_about(mean: F64) -> List<Row> {
 
 fn expect_six_tenths_unexplained(summary: Summary) {
   below = summary.fit(tolerance: 0.59)
-  expect coefficient(below, "a").to_fixed(6) == "0.666667"
-  expect coefficient(below, "b").to_fixed(6) == "0.333333"
+  expect rounds_to(coefficient(below, "a"), "0.666667")
+  expect rounds_to(coefficient(below, "b"), "0.333333")
 
   above = summary.fit(tolerance: 0.61)
-  expect above.redundant() == ["b"] and coefficient(above, "a").to_fixed(6) == "2.000000"
+  expect above.redundant() == ["b"] and rounds_to(coefficient(above, "a"), "2.000000")
 }
 
 test "the tolerance is a fraction of the spread, wherever the mean is" {
@@ -76,22 +75,19 @@ test "the tolerance is a fraction of the spread, wherever the mean is" {
 }
 
 test "shards that are saved, read and merged have the spread of all their rows" {
-  (rows, cut) = (rows_about(each(1000.0, 0.0)), each(1..4))
-  var merged = json.decode<Summary>(json.encode(summary_of(["a", "b"], rows[..cut])))
-  saved = bytes.encode(summary_of(["a", "b"], rows[cut..]))
-  merged.merge(bytes.try_decode<Summary>(saved) else panic("it wasn't read back"))
-  expect_six_tenths_unexplained(merged)
+  rows = rows_about(each(1000.0, 0.0))
+  expect_six_tenths_unexplained(from_saved_shards(["a", "b"], rows, each(1..4)))
 }
 
 test "without an intercept, a column of ones doesn't move the measure to the mean" {
   rows = rows_of([[1.0, 7.0, 1.0], [1.0, 1.0, 2.0], [1.0, 7.0, 4.0], [1.0, 1.0, 7.0]])
   summary = summary_of(["a", "b"], rows, has_intercept: false)
   below = summary.fit(tolerance: 0.59)
-  expect coefficient(below, "a").to_fixed(6) == "4.833333"
-  expect coefficient(below, "b").to_fixed(6) == "-0.333333"
+  expect rounds_to(coefficient(below, "a"), "4.833333")
+  expect rounds_to(coefficient(below, "b"), "-0.333333")
 
   above = summary.fit(tolerance: 0.61)
-  expect above.redundant() == ["b"] and coefficient(above, "a").to_fixed(6) == "3.500000"
+  expect above.redundant() == ["b"] and rounds_to(coefficient(above, "a"), "3.500000")
 }
 
 test "a predictor that is constant but for its last digit is redundant" {
@@ -103,8 +99,7 @@ test "a predictor that is constant but for its last digit is redundant" {
   summary = doubled(summary_of(["c", "x"], rows), each(0, 30))
   fit = summary.fit(tolerance: each(rowfit.default_tolerance, 0.0))
   expect fit.redundant() == ["c"]
-  expect intercept(fit).to_fixed(6) == "10.000000"
-    and coefficient(fit, "x").to_fixed(6) == "2.200000"
+  expect rounds_to(intercept(fit), "10.000000") and rounds_to(coefficient(fit, "x"), "2.200000")
 }
 
 test "a predictor that was rounded when it was shifted is redundant" {
@@ -119,22 +114,20 @@ test "a predictor that was rounded when it was shifted is redundant" {
 // No share that small whole numbers leave unexplained comes within rounding of one of these.
 const tolerances = [0.0, 1e-9, 0.1234567, 0.4567891, 0.7891234, 0.9876543]
 
-type Position = Int where 0 <= it < 4
-
 test "any subset of merged shards has the exact fit, at any tolerance" (
   earlier: Samples,
   later: Samples,
-  picks: List<Position>,
+  subset: Subset,
   has_intercept: Bool,
 ) {
   (first, second) = (earlier.map(sample => sample.row()), later.map(sample => sample.row()))
   var summary = summary_of(sample_names, first, has_intercept)
   summary.merge(summary_of(sample_names, second, has_intercept))
 
-  chosen = Set.of(picks.map(pick => Int(pick))).keys()
   tolerance = each(tolerances)
-  fit = summary.fit_subset(chosen.map(at => sample_names[at]), tolerance)
-  exact = exact_fit(sample_names, first + second, chosen, has_intercept, tolerance: tolerance)
+  fit = summary.fit_subset(subset.names(), tolerance)
+  exact =
+    exact_fit(sample_names, first + second, subset.positions(), has_intercept, tolerance: tolerance)
   expect_same_fit(fit, exact, digits: 10, floor: 1.0)
 }
 
