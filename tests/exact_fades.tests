@@ -2,15 +2,12 @@
 
 import random
 import rowfit { Summary }
-import ./arrivals { reread }
-import ./helpers {
-  Row, Sample, Subset, add_as_batch, expect_same_fit, line, line_rows, sample_names, summary_of,
-}
+import ./arrivals { Arrival, reread }
+import ./helpers { Row, Sample, Subset, expect_same_fit, line, line_rows, sample_names, summary_of }
 import ./model { accepted, exact_fit, faded }
 
 type Tenths = Int where 1 <= it <= 10
 type Few = List<Sample> where it.size <= 4
-type Arrival = added | in_a_batch | merged_in | merged_into
 
 // Some rows arrive, and then the summary is faded. A shard is faded before it's merged as well.
 data Step { samples: Few, arrival: Arrival, shard_factor: Tenths, factor: Tenths, is_saved: Bool }
@@ -20,19 +17,9 @@ type Steps = List<Step> where it.size <= 6
 // Returns the step's rows, with the weights that they arrived with.
 fn Step.arrive(self, edit summary: Summary) -> List<Row> {
   rows = @samples.map(sample => sample.row())
-  match @arrival {
-    :added => for row in rows { _ = summary.add(row.values, row.response, row.weight) }
-    :in_a_batch => add_as_batch(edit summary, rows)
-    :merged_in | :merged_into => {
-      var shard = summary_of(sample_names, rows, summary.has_intercept)
-      shard.fade(F64(@shard_factor) / 10.0)
-      if @arrival == :merged_into { swap(edit summary, edit shard) }
-      summary.merge(shard)
-      return faded(rows, F64(@shard_factor) / 10.0)
-    }
-  }
-
-  rows
+  factor = F64(@shard_factor) / 10.0
+  @arrival.add(edit summary, rows, factor)
+  if @arrival.is_merged() { faded(rows, factor) } else { rows }
 }
 
 test "rows, merges and fades in any order give the exact fit of any subset" (

@@ -1,6 +1,6 @@
 import bytes
 import rowfit { BadFactor, Summary }
-import ./arrivals { reread }
+import ./arrivals { Arrival, reread }
 import ./helpers {
   Row, agrees, error_of, expect_estimate, expect_the_line_at_five, intercept, line, line_rows,
   rounds_to, rows_of, summary_of,
@@ -23,21 +23,11 @@ test "fading every row changes only the size of the residuals, and factors multi
   }
 }
 
-type Arrival = added | merged_in | merged_into
-
 test "later rows keep their weights, however they arrive" {
   faded = faded_line([0.25])
   var summary = each(faded, reread(faded, :in_bytes), reread(faded, :in_json))
 
-  later = rows_of([[5.0, 18.0], [6.0, 19.0]])
-  match each(Arrival.all) {
-    :added => for row in later { _ = summary.add(row.values, row.response) }
-    :merged_in => summary.merge(summary_of(["x"], later))
-    :merged_into => {
-      earlier = replace(edit summary, summary_of(["x"], later))
-      summary.merge(earlier)
-    }
-  }
+  each(Arrival.all).add(edit summary, rows_of([[5.0, 18.0], [6.0, 19.0]]))
 
   fit = summary.fit()
   expect_estimate(fit.intercept, "11.2260", "0.895293")

@@ -2,42 +2,22 @@
 
 import random
 import rowfit { Summary }
-import ./arrivals { reread }
-import ./helpers { Row, add_as_batch, agrees, doubled, intercept }
-
-type Way = one_by_one | in_one_batch | as_shards | into_each_shard | saved_after_each | faded
+import ./arrivals { Arrival }
+import ./helpers { Row, agrees, doubled, intercept }
 
 const names: List<Text> = ["time", "elapsed", "constant"]
 
-fn summarize(rows: [Row], way: Way) -> Summary {
+// If it's faded, the rows arrive one at a time, with a fade before each.
+fn summarize(rows: [Row], arrival: Arrival, is_faded: Bool) -> Summary {
+  if not is_faded { return arrival.summary_of(names, rows) }
+
   var summary = Summary(names)
-  match way {
-    :one_by_one => for row in rows { add(edit summary, row) }
-    :in_one_batch => add_as_batch(edit summary, rows)
-    :as_shards => for row in rows { summary.merge(shard_of(row)) }
-    :into_each_shard => for row in rows {
-      so_far = replace(edit summary, shard_of(row))
-      summary.merge(so_far)
-    }
-    :saved_after_each => for row in rows {
-      add(edit summary, row)
-      summary = reread(summary, :in_bytes)
-    }
-    :faded => for row in rows {
-      summary.fade(0.999_999)
-      add(edit summary, row)
-    }
+  for row in rows {
+    summary.fade(0.999_999)
+    arrival.add(edit summary, [row])
   }
 
   summary
-}
-
-fn add(edit summary: Summary, row: Row) { _ = summary.add(row.values, row.response, row.weight) }
-
-fn shard_of(row: Row) -> Summary {
-  var shard = Summary(names)
-  add(edit shard, row)
-  shard
 }
 
 // Runs of one weight, each after a row that is up to 1e14 times as heavy. Only the time says
@@ -59,7 +39,7 @@ fn uneven_rows(edit rng: random.Rng, level: F64) -> List<Row> {
 test "what doesn't vary in the rows doesn't vary in their summary" (seed: u16) {
   var rng = random.new(seed)
   level = 100.0 * rng.float()
-  summary = summarize(uneven_rows(edit rng, level), each(Way.all))
+  summary = summarize(uneven_rows(edit rng, level), each(Arrival.all), each(false, true))
   expect agrees(intercept(summary.fit_subset([])), level, 14)
 
   fit = summary.fit(tolerance: 0.0)
@@ -69,16 +49,18 @@ test "what doesn't vary in the rows doesn't vary in their summary" (seed: u16) {
 
 test "a relation that uneven rows keep doesn't stray, and one that they break does" (
   seed: u16,
-  ways: [Way; 2],
+  arrivals: [Arrival; 2],
+  are_faded: [Bool; 2],
 ) {
   var rng = random.new(seed)
-  baseline = summarize(uneven_rows(edit rng, 1.0), ways[0]).baseline(tolerance: 0.0)
+  baseline =
+    summarize(uneven_rows(edit rng, 1.0), arrivals[0], are_faded[0]).baseline(tolerance: 0.0)
   later = uneven_rows(edit rng, 1.0)
-  expect baseline.compare(summarize(later, ways[1])).strayed.is_empty()
+  expect baseline.compare(summarize(later, arrivals[1], are_faded[1])).strayed.is_empty()
   expect baseline.predict([1.8e9 + 1e15, 1e15, 7.0]).strayed.is_empty()
 
   moved = later.map(row => Row { ..row, values: [row.values[0], row.values[1], 7.001] })
-  expect baseline.compare(summarize(moved, ways[1])).strayed == ["constant"]
+  expect baseline.compare(summarize(moved, arrivals[1], are_faded[1])).strayed == ["constant"]
 }
 
 type Count = Int where 1 <= it <= 200
@@ -104,10 +86,11 @@ test "a predictor that is explained exactly is redundant, with any offset" (
   count: Count,
   bits: Bits,
   doublings: Doublings,
-  way: Way,
+  arrival: Arrival,
 ) {
   var rng = random.new(seed)
-  summary = doubled(summarize(explained_rows(edit rng, count, bits), way), doublings)
+  rows = explained_rows(edit rng, count, bits)
+  summary = doubled(summarize(rows, arrival, each(false, true)), doublings)
   for tolerance in [0.0, rowfit.default_tolerance, 0.99] {
     redundant = summary.fit(tolerance).redundant()
     expect redundant.has("constant")

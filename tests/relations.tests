@@ -3,7 +3,8 @@
 import math
 import random { Rng }
 import rowfit { Baseline, Summary }
-import ./helpers { Row, add_as_batch, doubled, rows_of, summary_of }
+import ./arrivals { Arrival }
+import ./helpers { Row, doubled, rows_of, summary_of }
 
 const names: List<Text> = ["start", "end", "duration", "load", "mix", "setpoint"]
 const explained: List<Text> = ["duration", "mix", "setpoint"]
@@ -32,14 +33,8 @@ fn Plant.row(self, edit rng: Rng, distance: F64) -> Row {
 }
 
 fn summarize(rows: [Row], stream: Stream) -> Summary {
-  var summary = Summary(names)
-  if stream.is_batched {
-    add_as_batch(edit summary, rows)
-  } else {
-    summary = summary_of(names, rows)
-  }
-
-  doubled(summary, stream.doublings)
+  arrival: Arrival = if stream.is_batched { :in_a_batch } else { :one_by_one }
+  doubled(arrival.summary_of(names, rows), stream.doublings)
 }
 
 fn Plant.baseline(self, edit rng: Rng, stream: Stream, tolerance: rowfit.Tolerance) -> Baseline {

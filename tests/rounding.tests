@@ -2,7 +2,7 @@
 
 import random
 import rowfit { Summary }
-import ./arrivals { reread }
+import ./arrivals { Arrival }
 import ./helpers {
   Row, agrees, coefficient, doubled, expect_same_fit, rounds_to, rows_of, standard_error,
   summary_of,
@@ -28,43 +28,16 @@ test "a long run of one weight doesn't make up variation" {
 }
 
 // Now and then a reference meter is read, whose error is a millionth of the usual one's.
-fn add_reading(edit summary: Summary, at: Int) {
-  elapsed = F64(at * at % 86_400)
-  _ = summary.add([1.8e9 + elapsed, elapsed], 20.0, if at % 5000 == 0 { 1e12 } else { 1.0 })
-}
+test "a few heavy rows among light ones don't make up variation, however they arrive" {
+  rows = List.filled_by(10_001, at => {
+    elapsed = F64(at * at % 86_400)
+    weight = if at % 5000 == 0 { 1e12 } else { 1.0 }
+    Row { values: [1.8e9 + elapsed, elapsed], response: 20.0, weight }
+  })
 
-fn expect_no_made_up_variation(summary: Summary) {
-  fit = summary.fit()
+  fit = each(Arrival.all).summary_of(["time", "elapsed"], rows).fit()
   expect fit.redundant() == ["elapsed"]
   expect fit.r_squared is none
-}
-
-test "a few heavy rows among light ones don't make up variation" {
-  var summary = Summary(["time", "elapsed"])
-  for at in 0..=10_000 { add_reading(edit summary, at) }
-  expect_no_made_up_variation(summary)
-}
-
-test "saving a summary and reading it back after each row doesn't make up variation" {
-  var summary = Summary(["time", "elapsed"])
-  for at in 0..=10_000 {
-    add_reading(edit summary, at)
-    summary = reread(summary, :in_bytes)
-  }
-
-  expect_no_made_up_variation(summary)
-}
-
-test "merging the total so far into each new shard doesn't make up variation" {
-  var total = Summary(["time", "elapsed"])
-  for at in 0..=10_000 {
-    var shard = Summary(["time", "elapsed"])
-    add_reading(edit shard, at)
-    shard.merge(total)
-    total = shard
-  }
-
-  expect_no_made_up_variation(total)
 }
 
 test "a predictor is redundant just below the allowance for rounding, and real just above it" {

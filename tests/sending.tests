@@ -2,7 +2,7 @@ import bytes
 import codec
 import json
 import rowfit { Summary }
-import ./arrivals { Format, expect_to_read_back, reread }
+import ./arrivals { Arrival, Format, expect_to_read_back, reread }
 import ./helpers {
   Samples, add_as_batch, agrees, coefficient, doubled, expect_same_fit, reread_without_means,
   rows_of, sample_names, standard_error, summary_of,
@@ -123,14 +123,7 @@ test "a summary takes rows and shards alike, whether or not it was written with 
 
   later = rows_of([[22.0, 200.0], [22.0, 200.0], [22.0, 200.0]])
   summary.fade(0.5)
-  match each("added", "merged in", "merged into") {
-    "added" => add_as_batch(edit summary, later)
-    "merged in" => for row in later { summary.merge(summary_of(["a"], [row])) }
-    else => {
-      earlier = replace(edit summary, summary_of(["a"], later))
-      summary.merge(earlier)
-    }
-  }
+  each(Arrival.all).add(edit summary, later)
 
   all_rows = rows_of([[20.0, 249.0], [22.0, 251.0]]) + later
   expect_same_fit(summary.fit(), exact_fit(["a"], all_rows, [0]), digits: 13)

@@ -2,31 +2,12 @@
 
 import random { Rng }
 import rowfit { Fit, Summary }
-import ./arrivals { reread }
+import ./arrivals { Arrival }
 import ./helpers {
   Row, add_as_batch, agrees, coefficient, doubled, expect_same_fit, intercept, line, line_rows,
   rounds_to, rows_of, standard_error, summary_of,
 }
 import ./model { exact_fit, faded }
-
-type Arrival = one_by_one | in_a_batch | merged_in | merged_into | saved_before_each
-
-fn Arrival.add(self, edit summary: Summary, rows: [Row]) {
-  match self {
-    :one_by_one => for row in rows { _ = summary.add(row.values, row.response, row.weight) }
-    :in_a_batch => add_as_batch(edit summary, rows)
-    :merged_in | :merged_into => {
-      var shard = summary_of(summary.predictors, rows, summary.has_intercept)
-      if self == :merged_into { swap(edit summary, edit shard) }
-      summary.merge(shard)
-    }
-    :saved_before_each => for at, row in rows {
-      summary = if at % 2 == 0 { reread(summary, :in_bytes) } else { reread(summary, :in_json) }
-
-      _ = summary.add(row.values, row.response, row.weight)
-    }
-  }
-}
 
 fn intercept_error(fit: Fit) -> F64 {
   fit.intercept?.standard_error else panic("the intercept has no standard error")
