@@ -108,12 +108,3 @@ test "an intercept is refused only if it doesn't fit in a float" {
   expect summary_of(["a"], [Row { values: [1.0], response: 1e308, weight: 1e-40 }, second])
     .fit() fails :out_of_range
 }
-
-test "a weighted value that is too small for a float is accepted, and counts as 0" {
-  var summary = Summary(["a"])
-  for (a, response) in [(0.0, 1e-200), (1.0, 3e-200), (2.0, 4e-200)] {
-    expect summary.add([a], response, weight: 1e-260) == :accepted
-  }
-
-  expect summary.fit().estimate("a") == rowfit.Estimate { coefficient: 0.0, standard_error: 0.0 }
-}

@@ -30,6 +30,10 @@ pub fn intercept(fit: Fit) -> F64 {
   fit.intercept?.coefficient else panic("there's no intercept")
 }
 
+pub fn intercept_error(fit: Fit) -> F64 {
+  fit.intercept?.standard_error else panic("the intercept has no standard error")
+}
+
 pub fn agrees(actual: F64, expected: F64, digits: Int) -> Bool {
   actual.is_near(expected, expected.abs() * F64(10).powi(-digits))
 }

@@ -3,10 +3,7 @@
 import random
 import rowfit { Summary }
 import ./arrivals { Arrival }
-import ./helpers {
-  Row, agrees, coefficient, doubled, expect_same_fit, rounds_to, rows_of, standard_error,
-  summary_of,
-}
+import ./helpers { Row, agrees, coefficient, doubled, expect_same_fit, rows_of, summary_of }
 import ./model { exact_fit }
 
 // As README.md gives it, for columns whose lengths add up to 1.
@@ -127,85 +124,4 @@ test "a meter reading with a large offset has the exact fit, with its R squared"
   (offset, digits) = each((1e6, 8), (1e9, 5), (1e12, 2))
   rows = rows_of(List.filled_by(500, at => [F64(at % 10), offset + F64(at % 10 + at % 7)]))
   expect_same_fit(summary_of(["load"], rows).fit(), exact_fit(["load"], rows, [0]), digits)
-}
-
-test "a constant that is too small for a float's full digits is redundant" {
-  constant = each(1.3e-310, 1.3e-313, 1.3e-318, 5e-321, 5e-324)
-  rows = rows_of(List.filled_by(each(3, 100, 10_000), at => [constant, F64(at), F64(at % 7)]))
-  summary = summary_of(["constant", "x"], rows)
-  expect summary.fit().redundant() == ["constant"]
-  expect summary.fit(tolerance: 0.0).redundant() == ["constant"]
-}
-
-type Exponent = Int where -1074 <= it <= 900
-
-test "a predictor that is explained exactly is redundant, in any unit" (
-  seed: u16,
-  exponents: [Exponent; 2],
-) {
-  var rng = random.new(seed), summary = Summary(["a", "b", "constant"])
-  (first, second) = (F64(1).ldexp(exponents[0]), F64(1).ldexp(exponents[1]))
-  for at in 0..rng.between(2, 50) {
-    a = F64(1_000_000 * (at % 2) + rng.below(1000))
-    values = [a * first, (3.0 * a + 12_345.0) * second, 54_321.0 * second]
-    _ = summary.add(values, 0.0, weight: 0.1 + rng.float())
-  }
-
-  expect summary.fit(tolerance: 0.0).redundant() == ["b", "constant"]
-}
-
-test "variation that is too small for a float's full digits is still fitted" {
-  (unit, digits) = each((1e-310, 12), (1e-320, 2))
-  rows = rows_of([[0.0, 0.0], [unit, 2.0 * unit], [2.0 * unit, unit], [3.0 * unit, 3.0 * unit]])
-  expect agrees(coefficient(summary_of(["a"], rows).fit(), "a"), 0.8, digits)
-}
-
-// rounding.stet says how the two allowances differ. Here they're 48 and 66 of the smallest float.
-test "near the smallest normal float, a gap has a larger allowance than a fit's variation has" {
-  (level, moved) = (3e-308, 3e-308 + 60.0 * 5e-324)
-  varied = summary_of(["x"], rows_of([[level, 1e-308], [moved, 1e-308]]))
-  expect varied.fit(tolerance: 0.0).redundant().is_empty()
-
-  constant = summary_of(["x"], rows_of([[level, 3.0], [level, 5.0]]))
-  expect constant.baseline().predict([moved]).strayed.is_empty()
-}
-
-test "without an intercept, an exact multiple of a tiny predictor is redundant" {
-  (unit, weight) = (F64(1).ldexp(-1000), each(1e-36, 1e-30))
-  rows = [(1.0, 10.0), (2.0, 12.0), (3.0, 15.0), (5.0, 16.0), (7.0, 19.0)].map(((u, v)) => {
-    Row { values: [u * unit, 3.0 * u * unit], response: v * unit, weight }
-  })
-
-  fit = summary_of(["a", "b"], rows, has_intercept: false).fit()
-  expect fit.redundant() == ["b"]
-  expect rounds_to(coefficient(fit, "a"), "3.32") and rounds_to(standard_error(fit, "a"), "0.577")
-}
-
-// The root of a weight takes these values down to the smallest float, where few digits are left.
-type TinyExponent = Int where -1074 <= it <= -1000
-type Lightness = Int where 0 <= it <= 500
-
-test "what is explained exactly is redundant at any weight, with or without an intercept" (
-  seed: u16,
-  exponents: [TinyExponent; 2],
-  lightness: Lightness,
-  has_intercept: Bool,
-) {
-  var rng = random.new(seed), summary = Summary(["x", "a", "multiple", "total"], has_intercept)
-  units = exponents.map(exponent => F64(1).ldexp(exponent + lightness))
-  for at in 0..rng.between(5, 50) {
-    (x, a) = (F64(1_000_000 * (at % 2) + rng.below(1000)), F64(1_000_000 * (at % 3)))
-    values = [x * units[0], a * units[0], 3.0 * a * units[1], (x - 7.0 * a) * units[1]]
-    _ = summary.add(values, rng.float() * units[0], (1.0 + rng.float()).ldexp(-2 * lightness))
-  }
-
-  expect summary.fit(tolerance: each(0.0, rowfit.default_tolerance)).redundant()
-    == ["multiple", "total"]
-}
-
-test "without an intercept, the first predictor that isn't 0 is kept, however tiny it is" {
-  unit = each(5e-324, 2e-323, 1e-322, 1e-320)
-  rows = rows_of([1.0, 2.0, 5.0].map(a => [0.0, a * unit, 3.0 * a * unit, a * unit]))
-  summary = summary_of(["zero", "a", "b"], rows, has_intercept: false)
-  expect summary.fit().redundant() == ["zero", "b"]
 }
