@@ -35,7 +35,7 @@ test "predictors after a redundant one have the exact fit" (seed: u16) {
   expect_same_fit(fit, exact_fit(sample_names, rows, [0, 1, 2, 3]), digits: 11, floor: 1.0)
 }
 
-test "a predictor that is only nearly explained is left out as well" (
+test "the others are fitted as if a nearly explained predictor had been left out" (
   samples: Samples,
   has_intercept: Bool,
 ) {

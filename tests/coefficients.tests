@@ -1,4 +1,3 @@
-import random
 import rowfit { Summary }
 import ./helpers { Row, agrees, coefficient, intercept, rows_of, summary_of }
 
@@ -55,38 +54,6 @@ test "a predictor stops being redundant when a row tells it apart" {
   expect summary.fit().redundant() == ["b"]
   _ = summary.add([1.0, 2.0], 5.0)
   expect agrees(coefficient(summary.fit(), "b"), 4.0, 13)
-}
-
-test "the tolerance is a fraction of the predictor's own length, in any unit" {
-  unit = each(1e-100, 1.0, 1e100)
-
-  // Of b's length of 5, a leaves 3 unexplained.
-  rows = rows_of([[1.0, 4.0 * unit, 0.0], [0.0, 3.0 * unit, 1.0]])
-  summary = summary_of(["a", "b"], rows, has_intercept: false)
-  expect summary.fit(tolerance: 0.59).redundant().is_empty()
-  expect summary.fit(tolerance: 0.61).redundant() == ["b"]
-}
-
-test "the default tolerance is a billionth" {
-  expect rowfit.default_tolerance == 1e-9
-
-  (unexplained, is_redundant) = each((0.99e-9, true), (1.01e-9, false))
-  rows = rows_of([[1.0, 1.0, 0.0], [0.0, unexplained, 1.0]])
-  summary = summary_of(["a", "b"], rows, has_intercept: false)
-  expect summary.fit().redundant().has("b") == is_redundant
-  expect summary.fit_subset(["a", "b"]).redundant().has("b") == is_redundant
-}
-
-test "a small difference of two large predictors is redundant" (seed: u16) {
-  var rng = random.new(seed), summary = Summary(["start", "end", "duration"])
-  for _ in 0..200 {
-    start = F64(1_800_000_000_000 + rng.below(1_000_000_000))
-    duration = F64(rng.below(100_000))
-    _ = summary.add([start, start + duration, duration], rng.float())
-  }
-
-  expect summary.fit().redundant() == ["duration"]
-  expect summary.fit(tolerance: 0.0).redundant() == ["duration"]
 }
 
 test "values whose squares don't fit in a float are fitted" {

@@ -32,15 +32,10 @@ test "shards that are saved, read and merged have the same saving" {
 }
 
 test "a period of one row is as uncertain as a new reading" {
-  period = summary_of(["x"], rows_of([[5.0, 19.0]]))
-  expect agrees(line().baseline().compare(period).saving, 2.0, 13)
-  expect_uncertainty(line().baseline().compare(period).uncertainty, "0.748331", "-0.3815", "4.3815")
-  expect_uncertainty(
-    line().baseline().compare(period, 0.99).uncertainty,
-    "0.748331",
-    "-2.3709",
-    "6.3709",
-  )
+  (baseline, period) = (line().baseline(), summary_of(["x"], rows_of([[5.0, 19.0]])))
+  expect agrees(baseline.compare(period).saving, 2.0, 13)
+  expect_uncertainty(baseline.compare(period).uncertainty, "0.748331", "-0.3815", "4.3815")
+  expect_uncertainty(baseline.compare(period, 0.99).uncertainty, "0.748331", "-2.3709", "6.3709")
 }
 
 test "a baseline of no predictors measures a saving from the mean" {
@@ -103,7 +98,7 @@ test "a total weight that is too large for a float still gives a saving that fit
   expect agrees(error_of(comparison.uncertainty), F64(0.88 / 3.0).sqrt() * 1024e208, 12)
 }
 
-test "asking changes no summary" {
+test "predicting and comparing change no summary" {
   (earlier, later) = (line(), summary_of(month_names, months))
   before = (bytes.encode(earlier), bytes.encode(later))
   _ = earlier.baseline().predict([5.0])

@@ -72,21 +72,3 @@ test "many fades with no rows between them don't make up variation" {
   expect fit.redundant() == ["c", "d"] and fit.r_squared is none
   expect summary.baseline().predict([0.5, 1.8e9 + 1e15, 1e15, 7.0]).strayed.is_empty()
 }
-
-// README.md warns of this. The older rows are no noisier here, and their weights fall all the same.
-test "intervals are too narrow if faded rows are only older" {
-  var rng = random.new(1), hits = 0
-  for _ in 0..400 {
-    var summary = Summary(["x"])
-    for _ in 0..5 * 365 {
-      x = rng.float()
-      summary.fade(0.99)
-      _ = summary.add([x], 10.0 + 2.0 * x + rng.normal())
-    }
-
-    range = summary.baseline().predict([1.0]).uncertainty else panic("it's withheld")
-    if range.low <= 12.0 <= range.high { hits += 1 }
-  }
-
-  expect 160 <= hits <= 240
-}

@@ -1,4 +1,5 @@
 import bytes
+import random
 import rowfit { BadFactor, Summary }
 import ./arrivals { Arrival, reread }
 import ./helpers {
@@ -23,7 +24,7 @@ test "fading every row changes only the size of the residuals, and factors multi
   }
 }
 
-test "later rows keep their weights, however they arrive" {
+test "rows that come after a fade keep their weights, however they arrive" {
   faded = faded_line([0.25])
   var summary = each(faded, reread(faded, :in_bytes), reread(faded, :in_json))
 
@@ -58,7 +59,7 @@ test "one row after a deep fade leaves the earlier rows their slope, until it hi
   expect deeper.fit().redundant() == ["x"] and rounds_to(intercept(deeper.fit()), "18.0000")
 }
 
-test "only a baseline that is made afterwards has the faded weights" {
+test "only a baseline that is made after a fade has the faded weights" {
   var summary = line()
   first = summary.baseline()
   summary.fade(0.25)
@@ -86,7 +87,7 @@ test "a period's totals have the faded weights" {
   expect rounds_to(error_of(comparison.uncertainty), "8.98146")
 }
 
-test "a summary with no intercept is faded too, and keeps both counts" {
+test "a summary with no intercept can be faded, and keeps both counts" {
   rows = rows_of([[1.0, 3.0], [2.0, 4.0], [rowfit.missing, 5.0]])
   var summary = summary_of(["x"], rows, has_intercept: false)
   summary.fade(0.1)
@@ -95,7 +96,7 @@ test "a summary with no intercept is faded too, and keeps both counts" {
   expect_estimate(summary.fit().estimate("x"), "2.24848", "0.0496082")
 }
 
-test "a factor of 1 changes nothing, and nor does fading no accepted rows" {
+test "fading by 1 changes nothing, and nor does fading no accepted rows" {
   expect bytes.encode(faded_line([1.0])) == bytes.encode(faded_line([]))
 
   var summary = summary_of(["x"], rows_of([[rowfit.missing, 1.0]]))
@@ -110,4 +111,22 @@ test "a factor that is out of range or missing is refused, even with no rows" {
   factor = each(0.0, -0.5, 1.5, F64(1).nextafter(2.0), F64.infinity(), rowfit.missing)
   expect summary.fade(factor) fails BadFactor {}
   expect bytes.encode(summary) == before
+}
+
+// README.md warns of this. The older rows are no noisier here, and their weights fall all the same.
+test "intervals are too narrow if faded rows are only older" {
+  var rng = random.new(1), hits = 0
+  for _ in 0..400 {
+    var summary = Summary(["x"])
+    for _ in 0..5 * 365 {
+      x = rng.float()
+      summary.fade(0.99)
+      _ = summary.add([x], 10.0 + 2.0 * x + rng.normal())
+    }
+
+    range = summary.baseline().predict([1.0]).uncertainty else panic("it's withheld")
+    if range.low <= 12.0 <= range.high { hits += 1 }
+  }
+
+  expect 160 <= hits <= 240
 }

@@ -71,7 +71,7 @@ test "a flag that has faded away is redundant, and strays when it comes back" {
   expect off.strayed.is_empty() and on.strayed == ["flag"]
 }
 
-test "a flag that has faded away is redundant without an intercept too" {
+test "without an intercept, a flag that has faded away is redundant" {
   fit = faded_away(has_intercept: false).fit()
   expect fit.redundant() == ["flag"]
   expect rounds_to(coefficient(fit, "x"), "50.3957")
@@ -234,7 +234,7 @@ fn one_off(value: F64, weight: F64, response: F64, has_intercept: Bool) -> Summa
   summary_of(["flag"], if each(false, true) { rows } else { rows.reversed() }, has_intercept)
 }
 
-test "a predictor has faded away just below the limit that README.md gives, and not above it" {
+test "a predictor has faded away just below its least share of the weight, and not above it" {
   (value, response, limit) = each((1.0, 1.0, 1e-250), (1e-100, 0.001, 1e-180), (1.0, 1e100, 1e-180))
   (times, is_redundant) = each((0.9, true), (1.1, false))
   summary = one_off(value, times * limit, response, each(true, false))

@@ -1,4 +1,3 @@
-import json
 import rowfit { Estimate, Fit, Prediction, Summary, Uncertainty }
 
 pub data Row { values: List<F64>, response: F64, weight: F64 = 1.0 }
@@ -104,11 +103,6 @@ pub fn Subset.names(self) -> List<Text> { @positions().map(at => sample_names[at
 pub fn doubled(take summary: Summary, doublings: Size) -> Summary {
   for _ in 0..doublings { summary.merge(copy summary) }
   summary
-}
-
-// Returns a summary as an earlier build would have written it.
-pub fn reread_without_means(summary: Summary) -> Summary {
-  json.decode<Summary>(json.encode(summary).cut_text(`,"means"`).0 + "}")
 }
 
 // Five rows of one predictor, whose fit is 10 + 2.2 x.

@@ -83,16 +83,13 @@ test "a baseline has the fit that its summary gives" (samples: Samples, has_inte
 }
 
 test "a row that can't be predicted is refused, with its cause" {
-  expect line().baseline().predict([1.0, 2.0]) fails :wrong_size(WrongSize {
-    expected: 1,
-    given: 2,
-  })
-
-  expect line().baseline().predict([rowfit.missing]) fails :bad_value("x")
-  expect line().baseline().predict([F64.infinity()]) fails :bad_value("x")
-  expect line().baseline().predict([1e308]) fails :out_of_range
+  baseline = line().baseline()
+  expect baseline.predict([1.0, 2.0]) fails :wrong_size(WrongSize { expected: 1, given: 2 })
+  expect baseline.predict([rowfit.missing]) fails :bad_value("x")
+  expect baseline.predict([F64.infinity()]) fails :bad_value("x")
+  expect baseline.predict([1e308]) fails :out_of_range
   for weight in [0.0, -1.0, F64.infinity(), F64.nan()] {
-    expect line().baseline().predict([5.0], weight) fails :bad_weight
+    expect baseline.predict([5.0], weight) fails :bad_weight
   }
 
   expect Summary(["x"]).baseline().predict([5.0]) fails :empty_baseline

@@ -120,7 +120,7 @@ test "a long period's own rounding isn't taken for straying" {
   expect baseline.compare(period).strayed.is_empty()
 }
 
-test "a relation among tiny values is kept, and broken, without an intercept too" {
+test "without an intercept, a relation among tiny values is seen to be kept or broken" {
   unit = F64(1).ldexp(-1040)
   rows = rows_of(List.filled_by(9, at => [F64(at) * unit, F64(3 * at) * unit, F64(at % 2) * unit]))
   baseline = summary_of(["a", "b"], rows, has_intercept: false).baseline()
@@ -156,7 +156,7 @@ test "a copy of a predictor that was dropped is judged by the kept ones alone" {
   expect baseline.predict([1.0, 1035.0, 1035.0]).strayed == ["b", "copy"]
 }
 
-test "so is a predictor that is a dropped one plus a constant" {
+test "a predictor that is a dropped one plus a constant is judged by the kept ones alone" {
   rows = rows_of([
     [-1.0, 993.0, 994.0, 1.0],
     [-1.0, 999.0, 1000.0, 2.0],

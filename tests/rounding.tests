@@ -125,3 +125,15 @@ test "a meter reading with a large offset has the exact fit, with its R squared"
   rows = rows_of(List.filled_by(500, at => [F64(at % 10), offset + F64(at % 10 + at % 7)]))
   expect_same_fit(summary_of(["load"], rows).fit(), exact_fit(["load"], rows, [0]), digits)
 }
+
+test "a small difference of two large predictors is redundant" (seed: u16) {
+  var rng = random.new(seed), summary = Summary(["start", "end", "duration"])
+  for _ in 0..200 {
+    start = F64(1_800_000_000_000 + rng.below(1_000_000_000))
+    duration = F64(rng.below(100_000))
+    _ = summary.add([start, start + duration, duration], rng.float())
+  }
+
+  expect summary.fit().redundant() == ["duration"]
+  expect summary.fit(tolerance: 0.0).redundant() == ["duration"]
+}

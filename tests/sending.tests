@@ -1,13 +1,10 @@
 import bytes
-import codec
 import json
 import rowfit { Summary }
-import ./arrivals { Arrival, Format, expect_to_read_back, reread }
+import ./arrivals { Format, expect_to_read_back, reread }
 import ./helpers {
-  Samples, add_as_batch, agrees, coefficient, doubled, expect_same_fit, reread_without_means,
-  rows_of, sample_names, standard_error, summary_of,
+  Samples, add_as_batch, agrees, doubled, rows_of, sample_names, standard_error, summary_of,
 }
-import ./model { exact_fit }
 
 test "a summary reads back with the same counts and the very same fit" (
   samples: Samples,
@@ -46,26 +43,10 @@ test "a summary of the largest values reads back, however many rows it has" {
   expect reread(sent, :in_bytes).fit() == sent.fit()
 }
 
-const without_carries =
-  `{"predictors":["a"],"has_intercept":false,"accepted_rows":2,"rejected_rows":1,"cells":[2,6,1]}`
-
-const written = without_carries.replace("]}", `],"carries":[1e-16,0,0]}`)
-
-test "a summary that was written without carries is read" {
-  hex = "85f812e12eab44cc79fc89f10300000000000000400000000000001840000000000000f03f614161010002"
-  saved = codec.from_hex(hex) else panic("it isn't hex")
-  from_bytes = bytes.try_decode<Summary>(saved) else panic("it wasn't read")
-  for summary in [from_bytes, json.decode<Summary>(without_carries)] {
-    expect json.encode(summary) == written.replace("1e-16", "0")
-  }
-}
-
-test "a summary that was read can take more rows" {
-  var summary = json.decode<Summary>(written)
-  expect json.encode(summary) == written and coefficient(summary.fit(), "a") == 3.0
-  _ = summary.add([2.0], 10.0)
-  expect summary.accepted_rows == 3 and agrees(coefficient(summary.fit(), "a"), 4.0, 14)
-}
+pub const without_means = """
+  \{"predictors":["a"],"has_intercept":false,"accepted_rows":2,"rejected_rows":1,"cells":[2,6,1],
+  "carries":[1e-16,0,0]}
+  """.replace("\n", "")
 
 test "a summary that no rows could have made is refused" {
   (sound, damaged) = each(
@@ -85,12 +66,12 @@ test "a summary that no rows could have made is refused" {
     ("false", "true"),
   )
 
-  expect json.try_decode<Summary>(written.replace(sound, damaged)) is none
+  expect json.try_decode<Summary>(without_means.replace(sound, damaged)) is none
 }
 
 test "a damaged count is read, and gives wrong standard errors" {
-  damaged = json.decode<Summary>(written.replace(`"accepted_rows":2`, `"accepted_rows":101`))
-  expect standard_error(json.decode<Summary>(written).fit(), "a") == 0.5
+  damaged = json.decode<Summary>(without_means.replace(`"accepted_rows":2`, `"accepted_rows":101`))
+  expect standard_error(json.decode<Summary>(without_means).fit(), "a") == 0.5
   expect agrees(standard_error(damaged.fit(), "a"), 0.05, 14)
 }
 
@@ -110,29 +91,12 @@ test "a summary is written in no more bytes after many rows" {
 }
 
 // The rows are (20, 249) and (22, 251), each of weight 2.
-const with_means = """
+pub const with_means = """
   \{"predictors":["a"],"has_intercept":true,"accepted_rows":2,"rejected_rows":0,
   "cells":[2,42,500,2,2,0],"means":\{"root_weight":2,"carry":0,"columns":[
   \{"origin":20,"offset":2,"carry":0,"share":0.5},
   \{"origin":249,"offset":2,"carry":0,"share":0.5}]}}
   """
-
-test "a summary takes rows and shards alike, whether or not it was written with its means" {
-  var summary = json.decode<Summary>(with_means)
-  if each(false, true) { summary = reread_without_means(summary) }
-
-  later = rows_of([[22.0, 200.0], [22.0, 200.0], [22.0, 200.0]])
-  summary.fade(0.5)
-  each(Arrival.all).add(edit summary, later)
-
-  all_rows = rows_of([[20.0, 249.0], [22.0, 251.0]]) + later
-  expect_same_fit(summary.fit(), exact_fit(["a"], all_rows, [0]), digits: 13)
-}
-
-test "a build that skips the means reads the same fit" (samples: Samples, has_intercept: Bool) {
-  sent = summary_of(sample_names, samples.map(sample => sample.row()), has_intercept)
-  expect reread_without_means(sent).fit() == sent.fit()
-}
 
 test "means that no rows could have made are refused" {
   (sound, damaged) = each(

@@ -11,7 +11,7 @@ test "a line through four points has the errors that are worked out by hand" {
   expect fit.r_squared is some(share) and agrees(share, 0.64, 14)
 }
 
-test "the errors are the same in any unit" {
+test "standard errors are the same in any unit" {
   unit = F64(10).powi(each(-290, -200, -157, -30, 30, 157, 200, 289))
   line = [[0.0, 0.0], [1.0, 2.0], [2.0, 1.0], [3.0, 3.0]]
   fit = summary_of(["a"], rows_of(line.map(row => row.map(value => value * unit)))).fit()

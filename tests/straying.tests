@@ -50,7 +50,7 @@ test "a setpoint that moves in a period has strayed, although its mean hasn't" {
   }
 }
 
-test "the names come in the fit's order, and not the period's" {
+test "strayed predictors are named in the fit's order, and not the period's" {
   baseline = plant().baseline_subset(["setpoint", "fahrenheit", "celsius"])
   period = summary_of(plant_names, rows_of([[25.0, 80.0, 21.0, 0.0]]))
   expect baseline.compare(period).strayed == ["setpoint", "celsius"]
@@ -76,7 +76,7 @@ test "a row's gap may be ten times the baseline's, and more if the row is light"
   }
 }
 
-test "a heavy row's gap may be as large as any other's" {
+test "a heavy row's gap may be ten times the baseline's weighted gap" {
   (baseline, weight) = (loose(each(0, 40)), each(4.0, 1e200))
   for b in [1020.0, 1034.0] { expect baseline.predict([1.0, b], weight).strayed.is_empty() }
   expect baseline.predict([1.0, 1034.001], weight).strayed == ["b"]

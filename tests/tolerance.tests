@@ -1,6 +1,6 @@
-// With an intercept, the tolerance is measured against a predictor's spread about its mean.
+// The tolerance is measured against a predictor's spread about its mean, or against its length
+// about zero if there's no intercept.
 
-import json
 import rowfit { Summary }
 import ./arrivals { from_saved_shards }
 import ./helpers {
@@ -61,7 +61,7 @@ fn rows_about(mean: F64) -> List<Row> {
   ])
 }
 
-fn expect_six_tenths_unexplained(summary: Summary) {
+pub fn expect_six_tenths_unexplained(summary: Summary) {
   below = summary.fit(tolerance: 0.59)
   expect rounds_to(coefficient(below, "a"), "0.666667")
   expect rounds_to(coefficient(below, "b"), "0.333333")
@@ -165,12 +165,22 @@ test "the largest tolerance keeps the intercept, and the first predictor that va
   expect summary.fit_subset(["a"], F64(1).nextafter(0.0)) == summary.fit_subset(["a"], 0.0)
 }
 
-test "a summary that was saved before this rule is fitted by it" {
-  saved = """
-    \{"predictors":["a","b"],"has_intercept":true,"accepted_rows":4,"rejected_rows":0,
-    "cells":[2,2.220446049250313e-16,2000,7.000000000000001,2,7.999999999999848,4,
-    5.999999999999834,1.9999999999999911,1.0000000000000182],
-    "carries":[5.551115123125783e-17,0,0,0,-5.551115123125783e-17,0,0,-2.220446049250313e-16,0,0]}
-    """
-  expect_six_tenths_unexplained(json.decode<Summary>(saved))
+test "without an intercept, the tolerance is a fraction of the predictor's length, in any unit" {
+  unit = each(1e-100, 1.0, 1e100)
+
+  // Of b's length of 5, a leaves 3 unexplained.
+  rows = rows_of([[1.0, 4.0 * unit, 0.0], [0.0, 3.0 * unit, 1.0]])
+  summary = summary_of(["a", "b"], rows, has_intercept: false)
+  expect summary.fit(tolerance: 0.59).redundant().is_empty()
+  expect summary.fit(tolerance: 0.61).redundant() == ["b"]
+}
+
+test "the default tolerance is a billionth" {
+  expect rowfit.default_tolerance == 1e-9
+
+  (unexplained, is_redundant) = each((0.99e-9, true), (1.01e-9, false))
+  rows = rows_of([[1.0, 1.0, 0.0], [0.0, unexplained, 1.0]])
+  summary = summary_of(["a", "b"], rows, has_intercept: false)
+  expect summary.fit().redundant().has("b") == is_redundant
+  expect summary.fit_subset(["a", "b"]).redundant().has("b") == is_redundant
 }
