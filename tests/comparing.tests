@@ -1,4 +1,5 @@
 import bytes
+import random
 import rowfit { Comparison, Summary }
 import ./arrivals { from_saved_shards }
 import ./helpers {
@@ -96,6 +97,25 @@ test "a total weight that is too large for a float still gives a saving that fit
   comparison = summary_of(["x"], small_line).baseline().compare(period)
   expect agrees(comparison.saving, 2.0 * 1024e208, 12)
   expect agrees(error_of(comparison.uncertainty), F64(0.88 / 3.0).sqrt() * 1024e208, 12)
+}
+
+// README.md warns of this. Nothing is saved, and each day's error has a correlation of 0.8 with the
+// last.
+test "about half of the intervals show a false saving if errors run on from day to day" {
+  var rng = random.new(1), false_savings = 0
+  for _ in 0..400 {
+    var years = [Summary(["x"]), Summary(["x"])], error = rng.normal()
+    for day in 0..2 * 365 {
+      x = rng.float()
+      error = 0.8 * error + 0.6 * rng.normal()
+      _ = years[day / 365].add([x], 10.0 + 2.0 * x + error)
+    }
+
+    range = years[0].baseline().compare(years[1]).uncertainty else panic("it's withheld")
+    if not (range.low <= 0.0 <= range.high) { false_savings += 1 }
+  }
+
+  expect 170 <= false_savings <= 250
 }
 
 test "predicting and comparing change no summary" {
