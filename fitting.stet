@@ -9,9 +9,6 @@ pub type Tolerance = F64 where 0.0 <= it < 1.0
 
 pub const default_tolerance: Tolerance = 1e-9
 
-// A coefficient and its standard error.
-pub type Estimate = solving.Estimate
-
 // A predictor in a fit. It has no estimate if it's redundant.
 pub data Term { name: Text, estimate: Estimate? }
 

@@ -26,6 +26,13 @@ pub type Outcome = screening.Outcome
 // Why a row was rejected: `not_finite`, `negative_weight` or `too_large`.
 pub type Flaw = screening.Flaw
 
+// A coefficient and its standard error.
+pub type Estimate = solving.Estimate
+
+// These are public only because a Snapshot holds them.
+pub type Means = means.Means
+pub type Mean = means.Mean
+
 // Stands for a value that a row doesn't have. Any NaN does.
 pub const missing: F64 = F64.nan()
 

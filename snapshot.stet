@@ -2,10 +2,6 @@
 
 part of rowfit
 
-// These are public only because a Snapshot holds them.
-pub type Means = means.Means
-pub type Mean = means.Mean
-
 // How a summary is written as bytes or JSON, to be saved or sent to where the shards are merged.
 pub data Snapshot {
   predictors: List<Text>,
